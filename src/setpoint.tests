@@ -1,0 +1,29 @@
+fn as_float(setpoint: Setpoint) -> F32 { to_half(setpoint).to_f32() }
+
+// The claims are all in terms of `value`, so this ties them to real half floats.
+test "every setpoint's value is that of the half float with its bits" {
+  for setpoint in 0..=highest {
+    expect F64(value(setpoint)) == F64(as_float(setpoint)) * 10.0 * 16_777_216.0
+  }
+
+  expect as_float(highest) == 65_504.0
+}
+
+test "a temperature is rounded in the direction that's asked for" {
+  cases: [(Degrees, F32, F32)] = [
+    (0, 0.0, 0.0),
+    (20.1, 20.09375, 20.109375),
+    (600, 600.0, 600.0),
+    (600.4, 600.0, 600.5),
+    (1023.9, 1023.5, 1024.0),
+    (1220.5, 1220.0, 1221.0),
+    (1220.7, 1220.0, 1221.0),
+    (65_503.9, 65_472.0, 65_504.0),
+    (65_504, 65_504.0, 65_504.0),
+  ]
+
+  for (degrees, below, above) in cases {
+    expect as_float(round_down(exact(degrees))) == below
+    expect as_float(round_up(exact(degrees))) == above
+  }
+}
