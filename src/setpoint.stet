@@ -4,8 +4,10 @@ must not panic
 
 import half { F16 }
 
+pub type Tenths = Decimal(1)
+
 // A temperature in Celsius, as a person writes it. The limit is the largest half float.
-pub type Degrees = Decimal(1) where 0 <= it <= 65_504
+pub type Degrees = Tenths where 0 <= it <= 65_504
 
 // A temperature in units that are fine enough to hold any Degrees and any half float exactly, so
 // that comparing the two involves no rounding.

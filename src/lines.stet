@@ -1,0 +1,38 @@
+// What a schedule and a kiln's limits have in common: lines of words, comments and numbers.
+import ./setpoint { Degrees, Tenths }
+
+pub data Line { number: Int, words: List<Text> }
+
+// Something that's wrong with one of those files. It has no line if it's about the whole file.
+pub data Mistake { line_number: Int?, message: Text }
+
+// Returns the lines that have words. A comment runs from # to the end of its line.
+pub fn split(text: Str) -> List<Line> {
+  var lines = List<Line>()
+  for index, line in text.trim_prefix("\u{FEFF}").lines() {
+    words: List<Text> = line.cut('#').0.words().map(word => copy word)
+    if not words.is_empty() { lines.push(Line { number: index + 1, words }) }
+  }
+
+  lines
+}
+
+pub fn Line.mistake(self, message: Str) -> Mistake { Mistake { line_number: @number, message } }
+
+pub fn Line.degrees(self, word: Str) -> Degrees {
+  parse_degrees(word)
+    else fail @mistake("\"{word}\" isn't a number from 0 to 65,504 with at most one decimal place")
+}
+
+// Commas have to separate thousands, and a point has one digit after it. That keeps 600,5 from
+// being taken for 6,005, and 1.200 for 1.2.
+fn parse_degrees(word: Str) -> Degrees? {
+  (whole, fraction) = word.cut('.')
+  units = try whole.replace(",", "").parse_digits(10)
+  if whole.contains(",") and whole != units.with_commas() { return none }
+  if fraction is some(digit) and digit.size != 1 { return none }
+  Degrees.of(try Tenths.read(word.replace(",", "")))
+}
+
+// Writes a number as a person would, such as 1,220 or 600.5.
+pub fn show(degrees: Degrees) -> Text { degrees.text().without_trailing_zeros().with_commas() }

@@ -1,0 +1,26 @@
+fn complaint(text: Str) -> Text {
+  _ = parse(text) catch mistake { return "{mistake.line_number else 0}: {mistake.message}" }
+  "accepted"
+}
+
+test "a schedule is a list of ramps, each with an optional hold" {
+  expect parse("# glaze\nclimb 100/h to 1,220.5 hold 1h30m\ncool 7.5/h to 800\n") == [
+    Segment {
+      line_number: 2,
+      ramp: Ramp { direction: :climb, rate: 100, target: 1220.5 },
+      hold: 90m,
+    },
+    Segment { line_number: 3, ramp: Ramp { direction: :cool, rate: 7.5, target: 800 }, hold: 0s },
+  ]
+}
+
+test complaint {
+  "\nhold 20m"                => `2: expected a line like "climb 100/h to 600 hold 20m"`
+  "climb 100/h to 600 hold"   => `1: expected a line like "climb 100/h to 600 hold 20m"`
+  "heat 100/h to 600"         => `1: expected "climb" or "cool", but found "heat"`
+  "climb 100/m to 600"        => `1: expected a rate like 100/h, but found "100/m"`
+  "climb 0/h to 600"          => "1: a rate has to be above 0"
+  "climb 1/h to 600F"         => `1: "600F" isn't a number from 0 to 65,504 with at most one decimal place`
+  "climb 1/h to 600 hold 20"  => `1: expected a time like 20m or 1h30m, but found "20"`
+  "climb 1/h to 600 hold -5m" => `1: expected a time like 20m or 1h30m, but found "-5m"`
+}
