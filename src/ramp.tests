@@ -36,6 +36,11 @@ test "a ramp that's already at its hold has no steps" {
   expect described(Ramp { direction: :climb, rate: 100, target: 1220.7 }, 1220) == ""
 }
 
+test "a climb can start below freezing" {
+  steps = staircase(Ramp { direction: :climb, rate: 7200, target: 1 }, round_down(-exact(5)))
+  expect steps.map(step => degrees_of(step.setpoint)) == [-3.0, -1.0, 1.0]
+}
+
 test "the slowest ramp over the whole register takes as long as its rate says" {
   steps = staircase(Ramp { direction: :cool, rate: 0.1, target: 0 }, round_down(exact(65_504)))
   expect steps.sum(step => step.wait.micros()) / 1_000_000 == 655_040 * 3600

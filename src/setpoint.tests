@@ -2,7 +2,7 @@ fn as_float(setpoint: Setpoint) -> F32 { to_half(setpoint).to_f32() }
 
 // The claims are all in terms of `value`, so this ties them to real half floats.
 test "every setpoint's value is that of the half float with its bits" {
-  for setpoint in 0..=highest {
+  for setpoint in -highest..=highest {
     expect F64(value(setpoint)) == F64(as_float(setpoint)) * 10.0 * 16_777_216.0
   }
 
@@ -26,4 +26,12 @@ test "a temperature is rounded in the direction that's asked for" {
     expect as_float(round_down(exact(degrees))) == below
     expect as_float(round_up(exact(degrees))) == above
   }
+}
+
+test "infinities and NaNs aren't setpoints, and -0 is 0" {
+  for bits in [0x7C00, 0xFC00, 0x7E00, 0xFFFF] {
+    expect from_half(F16.from_bits(u16(bits))) is none
+  }
+
+  expect from_half(F16.from_bits(0x8000)) == 0
 }
