@@ -1,0 +1,37 @@
+import ./setpoint { exact, round_down, to_half }
+
+const studio = Limits { max_temperature: 1300, max_climb: 300, max_cool: 150, runaway: 40 }
+
+// Sets the kiln to 200 degrees, and reads it after a while.
+fn temperature_after(time: Duration, breakdown: Breakdown?) -> F32 {
+  var cues = List<Cue>()
+  if breakdown is some(kind) { cues.push(Cue { at: 1h, happening: :break_down(kind) }) }
+  with Controller, Operator = Simulation(studio, cues) {
+    controller.write_setpoint(round_down(exact(200)))
+    controller.turn_on()
+    _ = Operator.wait(time)
+    to_half(controller.read_temperature()).to_f32()
+  }
+}
+
+test "the kiln takes time to reach its setpoint, and stays there" {
+  expect temperature_after(6m, none) == 80.0
+  expect temperature_after(2h, none) == 200.0
+}
+
+test "a breakdown shows in the temperature or the status" {
+  expect temperature_after(66m, :stuck_relay) == 260.0
+  expect temperature_after(66m, :dead_element) == 170.0
+  expect temperature_after(9h, :dead_element) == 20.0
+  expect temperature_after(66m, :open_thermocouple) fails :open_thermocouple
+  expect temperature_after(66m, :shorted_thermocouple) fails :shorted_thermocouple
+  expect temperature_after(66m, :unplugged) fails :read_failed
+}
+
+test "a request cuts a wait short" {
+  with Operator = Simulation(studio, [Cue { at: 90s, happening: :ask(:stop) }]) {
+    expect Operator.wait(1m) is :elapsed
+    expect Operator.wait(1m) is :asked(:stop)
+    expect Operator.now() == 90s
+  }
+}
