@@ -1,0 +1,21 @@
+// What a firing tells its log.
+import ./controller { Fault, Reading }
+import ./schedule { Segment }
+import ./setpoint { Setpoint }
+
+pub type Abort = fault(Fault) | runaway(setpoint: Setpoint, reading: Reading) | stopped | log_failed
+
+pub type Event =
+  | element_on
+  | ramp(Segment)
+  | hold(Segment)
+  | step(setpoint: Setpoint, reading: Reading)
+  | element_off
+  | element_unknown  // The controller didn't take the command to turn it off.
+  | finished
+  | aborted(Abort)
+
+pub port Journal {
+  record(time: Duration, event: Event) keeps within forever -> saved | failed
+  close() keeps within forever -> saved | failed
+}
