@@ -1,14 +1,15 @@
 // Runs a plan on the controller. A panic here would leave the element on.
 must not panic
 
+import half { F16 }
 import ./controller { Controller, Fault, Reading }
 import ./journal { Abort, Event, Journal }
 import ./limits { Limits }
 import ./operator { Operator, Request }
 import ./plan { Plan }
-import ./ramp { Ramp }
+import ./ramp { Ramp, is_within_rate, overshoots }
 import ./schedule { Segment }
-import ./setpoint { Setpoint, exact, value }
+import ./setpoint { Setpoint, exact, from_half, round_down, value }
 
 // The longest time between two steps. A step rewrites the setpoint even if it hasn't changed.
 const step_period = 1s
@@ -28,7 +29,41 @@ type Firing {
   kept_for: Duration = 0s,
 }
 
+spec fn setpoint_in(word: u16) -> Setpoint? { from_half(F16.from_bits(word)) }
+
+spec fn has_gone_wrong() -> Bool {
+  controller.read_temperature failed or check_for_runaway failed
+}
+
 pub fn fire(plan: Plan) -> Outcome {
+  // However the firing ends, the last write is element-off, and the log is closed after it.
+  claim Journal.close called
+  claim before Journal.close {
+    last Controller.write(register, word) returned _ and register == :element and word == 0
+  }
+
+  claim before Controller.write(_, _) { Journal.close never called }
+  claim result.is_element_off == last Controller.write returned :done
+
+  // After a sensor fault or a runaway, element-off is all that's written, and nothing is logged or
+  // waited for until it has been.
+  claim if has_gone_wrong() { result.abort is not none }
+  claim before Controller.write(register, word) {
+    not has_gone_wrong() or (register == :element and word == 0)
+  }
+
+  claim before Journal.record(_, _) { not has_gone_wrong() or Controller.write(:element, 0) called }
+  claim before Operator.wait(_) { not has_gone_wrong() or Controller.write(:element, 0) called }
+
+  claim before check_for_runaway(_, _, limits) { limits.runaway == plan.limits.runaway }
+
+  // The kiln is never asked for more heat than it can stand.
+  claim before Controller.write(register, word) {
+    register == :element
+      or (setpoint_in(word) is some(setpoint)
+        and value(setpoint) <= exact(plan.limits.max_temperature))
+  }
+
   var abort: Abort? = none
   run(plan) catch e {
     abort = match e {
@@ -51,8 +86,19 @@ pub fn fire(plan: Plan) -> Outcome {
 }
 
 fn run(plan: Plan) {
+  claim if succeeds { not has_gone_wrong() }
+
+  spec hottest = round_down(exact(plan.limits.max_temperature))
   var firing = start(plan.segments[0].ramp, plan.limits)
   for segment in plan.segments {
+    invariant not has_gone_wrong()
+    invariant firing.setpoint <= hottest
+
+    prove segment.ramp.hold_setpoint() <= hottest
+    prove every lower: Setpoint {
+      if lower <= hottest { value(lower) <= exact(plan.limits.max_temperature) }
+    }
+
     firing.follow(segment)
     if segment.hold > 0s { firing.hold(segment) }
   }
@@ -60,6 +106,13 @@ fn run(plan: Plan) {
 
 // The first ramp begins at the kiln's own temperature, or at its hold if the kiln is warmer.
 fn start(first: Ramp, limits: Limits) -> Firing {
+  proved require first.direction == :climb
+  claim if succeeds { not has_gone_wrong() }
+  claim before Controller.write(register, word) {
+    register == :element
+      or (setpoint_in(word) is some(setpoint) and not overshoots(first, setpoint))
+  }
+
   reading = controller.read_temperature()
   setpoint = min(reading, first.hold_setpoint())
   check_for_runaway(setpoint, reading, limits)
@@ -74,22 +127,58 @@ fn start(first: Ramp, limits: Limits) -> Firing {
 }
 
 fn Firing.follow(edit self, segment: Segment) {
+  proved require not overshoots(segment.ramp, @setpoint)
+  claim if succeeds { not has_gone_wrong() }
+  claim before Controller.write(_, word) {
+    setpoint_in(word) is some(setpoint)
+      and not overshoots(segment.ramp, setpoint)
+      and setpoint <= max(old @setpoint, segment.ramp.hold_setpoint())
+  }
+
+  claim before Firing.step(firing, to) {
+    to == firing.setpoint
+      or is_within_rate(segment.ramp.rate, firing.setpoint, to, firing.kept_for.micros())
+  }
+
+  claim if succeeds { @setpoint == segment.ramp.hold_setpoint() }
+  claim if succeeds and Controller.write called {
+    last Controller.write(_, word) returned :done
+      and setpoint_in(word) == segment.ramp.hold_setpoint()
+  }
+
   log(:ramp(segment))
   @kept_for = 0s  // Time spent in a hold doesn't pay for this ramp's first step.
   while segment.ramp.next_step(@setpoint) is some(next) {
+    invariant not has_gone_wrong()
+    invariant @setpoint <= max(old @setpoint, segment.ramp.hold_setpoint())
+    invariant if Controller.write called {
+      last Controller.write(_, word) returned :done and setpoint_in(word) == @setpoint
+    }
+
     @keep(next.wait)
     @step(next.setpoint)
   }
 }
 
 fn Firing.hold(edit self, segment: Segment) {
+  proved require @setpoint == segment.ramp.hold_setpoint()
+  claim if succeeds { not has_gone_wrong() }
+  claim before Controller.write(_, word) { setpoint_in(word) == segment.ramp.hold_setpoint() }
+
   log(:hold(segment))
   @keep(segment.hold)
 }
 
 // Stays at the setpoint, watching the kiln, until it has lasted for `time`.
 fn Firing.keep(edit self, time: Duration) {
+  claim @setpoint == old @setpoint
+  claim before Controller.write(_, word) { setpoint_in(word) == old @setpoint }
+  claim if succeeds { @kept_for >= time }
+  claim if succeeds { not has_gone_wrong() }
+
   loop {
+    invariant not has_gone_wrong()
+
     @read_clock()
     request = wait(min(@stepped_at + step_period - @now, time - @kept_for))
     @read_clock()
@@ -101,6 +190,13 @@ fn Firing.keep(edit self, time: Duration) {
 
 // Writes a setpoint, and reads back the thermocouple.
 fn Firing.step(edit self, setpoint: Setpoint) {
+  claim if succeeds { not has_gone_wrong() }
+  claim if succeeds {
+    any controller.read_temperature returned reading {
+      (value(reading) - value(setpoint)).abs() <= exact(@limits.runaway)
+    }
+  }
+
   controller.write_setpoint(setpoint)
 
   // The clock is read after the write, so a slow write can't shorten the wait for the next change.

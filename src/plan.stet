@@ -5,6 +5,7 @@ import ./ramp { Ramp, overshoots }
 import ./schedule { Segment }
 
 pub type Plan { pub readonly segments: List<Segment>, pub readonly limits: Limits }
+  claim @segments.size > 0
   claim is_safe(@segments, @limits)
 
 pub spec fn is_safe(segments: [Segment], limits: Limits) -> Bool {
