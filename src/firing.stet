@@ -24,8 +24,9 @@ type Firing {
   setpoint: Setpoint,
   now: Duration,
   stepped_at: Duration,
+  is_paused: Bool = false,
 
-  // How long the setpoint has lasted, within the current ramp or hold.
+  // How long the setpoint has lasted, within the current ramp or hold, not counting pauses.
   kept_for: Duration = 0s,
 }
 
@@ -173,18 +174,28 @@ fn Firing.hold(edit self, segment: Segment) {
 fn Firing.keep(edit self, time: Duration) {
   claim @setpoint == old @setpoint
   claim before Controller.write(_, word) { setpoint_in(word) == old @setpoint }
-  claim if succeeds { @kept_for >= time }
+  claim if succeeds { @kept_for >= time and not @is_paused }
   claim if succeeds { not has_gone_wrong() }
 
   loop {
     invariant not has_gone_wrong()
 
     @read_clock()
-    request = wait(min(@stepped_at + step_period - @now, time - @kept_for))
+    until_step = @stepped_at + step_period - @now
+    request = wait(if @is_paused { until_step } else { min(until_step, time - @kept_for) })
     @read_clock()
-    if request is some(:stop) { fail Abort.stopped }
-    if @kept_for >= time { return }
+    if request is some(asked) { @obey(asked) }
+    if @kept_for >= time and not @is_paused { return }
     if @now >= @stepped_at + step_period { @step(@setpoint) }
+  }
+}
+
+// A pause only stops the schedule's clock. The kiln stays hot, so the steps go on watching it.
+fn Firing.obey(edit self, request: Request) {
+  match request {
+    :pause => if not replace(edit @is_paused, true) { log(:paused) }
+    :resume => if replace(edit @is_paused, false) { log(:resumed) }
+    :stop => fail Abort.stopped
   }
 }
 
@@ -212,7 +223,7 @@ fn Firing.step(edit self, setpoint: Setpoint) {
 
 fn Firing.read_clock(edit self) {
   now = Operator.now()
-  @kept_for += now - @now
+  if not @is_paused { @kept_for += now - @now }
   @now = now
 }
 

@@ -1,9 +1,9 @@
 import half { F16 }
-import ./controller { Output }
+import ./controller { Input, Output }
 import ./plan
 import ./schedule
 import ./setpoint { to_half }
-import ./simulation { Breakdown, Cue, Simulation }
+import ./simulation { Breakdown, Cue, Happening, Simulation }
 
 const studio = Limits { max_temperature: 1300, max_climb: 3600, max_cool: 3600, runaway: 10 }
 
@@ -22,6 +22,8 @@ with Journal = MemoryLog {}
 fn kiln_at(temperature: F64, cues: [Cue] = []) -> Simulation {
   Simulation(studio, cues, temperature)
 }
+
+fn ask(at: Duration, request: Request) -> Cue { Cue { at, happening: :ask(request) } }
 
 fn fire_text(text: Str) -> Outcome { fire(plan.check(schedule.parse(text), studio)) }
 
@@ -103,7 +105,7 @@ test "a runaway in either direction aborts as soon as it's beyond the margin" {
 }
 
 test "the operator can stop a firing between steps"
-    with Controller, Operator = kiln_at(1022.0, [Cue { at: 4.2s, happening: :ask(:stop) }]) {
+    with Controller, Operator = kiln_at(1022.0, [ask(4.2s, :stop)]) {
   expect fire_text(peak).abort == :stopped
   expect end_time() == 4.2s
   expect_safe_ending()
@@ -132,4 +134,134 @@ test "an element that can't be turned off is reported, and logged"
   expect before Journal.close { Controller.write(:element, 0).calls.size == 5 }
   expect Journal.record(event: :element_unknown) called
   expect Journal.record(event: :element_off) never called
+}
+
+test "a pause puts off the rest of a ramp, which doesn't catch up"
+    with Controller, Operator = kiln_at(1022.0, [ask(4s, :pause), ask(104s, :resume)]) {
+  expect fire_text(peak).abort is none
+  expect changes()
+    == "1022 at 0s, 1022.5 at 3s, 1023 at 106s, 1023.5 at 109s, 1024 at 112s, "
+      + "1025 at 118s, 1024 at 125s, 1023.5 at 127s"
+}
+
+test "a pause doesn't count toward a hold, and a repeated request changes nothing" {
+  cues = [ask(1s, :resume), ask(2s, :pause), ask(3s, :pause), ask(12.5s, :resume)]
+  with Controller, Operator = kiln_at(600.0, cues) { _ = fire_text("climb 1/h to 600 hold 5s") }
+  expect end_time() == 15.5s
+  expect Journal.record(event: :paused).calls.size == 1
+  expect Journal.record(event: :resumed).calls.size == 1
+}
+
+test "a paused firing still aborts" {
+  happening = each(Happening.break_down(:open_thermocouple), :break_down(:stuck_relay), :ask(:stop))
+  with Controller, Operator = kiln_at(1022.0, [ask(4s, :pause), Cue { at: 1m, happening }]) {
+    expect fire_text(peak).abort is not none
+    expect end_time() is some(end) and 1m <= end <= 66s
+    expect_safe_ending()
+  }
+}
+
+type Millis = Int where 0 <= it <= 3000
+type Tenths = Int where 10_200 <= it <= 10_280
+type Pace = Int where 500 <= it <= 3600
+data Leg { target: Tenths, rate: Pace, hold: Millis }
+type Legs = List<Leg> where 1 <= it.size <= 4
+
+// What a wait really does: it may run late, or be cut short by a request.
+type Hiccup = late(Millis) | early(Request)
+
+// A machine with an unsteady clock, whose kiln is always exactly at its setpoint. It notes each
+// change of setpoint as the controller would see it.
+type Bench {
+  hiccups: List<Hiccup>,
+  write_time: Duration,
+  time: Duration = 0s,
+  word: u16 = 0x63F8,  // 1,020
+  changes: List<(Duration, F64)> = [(0s, 1020.0)],
+}
+
+Bench is Controller {
+  fn read(self, register: Input) -> Controller.read {
+    :word(if register == :thermocouple { @word } else { 0 })
+  }
+
+  fn write(edit self, register: Output, word: u16) -> Controller.write {
+    // A write may take effect at any point in its time, so alternate between the two ends.
+    lands_at = if @changes.size % 2 == 0 { @time } else { @time + @write_time }
+    @time += @write_time
+    if register == :setpoint and word != @word {
+      @word = word
+      @changes.push((lands_at, F64(F16.from_bits(word).to_f32())))
+    }
+
+    :done
+  }
+}
+
+Bench is Operator {
+  fn now(self) -> Duration { @time }
+
+  fn wait(edit self, time: Duration) -> Operator.wait {
+    match @hiccups.pop() {
+      some(:early(request)) => {
+        @time += time / 2
+        return :asked(request)
+      }
+      some(:late(millis)) => @time += time + millis * 1ms
+      none => @time += time
+    }
+
+    // Once the hiccups run out, this ends any pause.
+    if @hiccups.is_empty() { :asked(:resume) } else { :elapsed }
+  }
+}
+
+test "no change overshoots or beats its rate, however unsteady the clock is" (
+  legs: Legs,
+  hiccups: List<Hiccup>,
+  write_millis: Millis,
+) {
+  var text = "", previous = 0
+  for leg in legs {
+    verb = if leg.target >= previous { "climb" } else { "cool" }
+    text += "{verb} {leg.rate}/h to {leg.target / 10}.{leg.target % 10} hold {leg.hold}ms\n"
+    previous = leg.target
+  }
+
+  checked = plan.check(schedule.parse(text), studio) catch mistake {
+    expect mistake.message.ends_with("the register has no value between them")
+    return
+  }
+
+  var bench = Bench { hiccups, write_time: write_millis * 1ms }
+  outcome = with Controller, Operator = edit bench { fire(checked) }
+  expect outcome.abort is none or hiccups.has(:early(:stop))
+  expect_safe_ending()
+
+  // Each leg's changes run until the next half float along would be past its target.
+  var at = 0
+  for index, leg in legs {
+    target = F64(leg.target) / 10.0
+    is_climb = index == 0 or leg.target >= legs[index - 1].target
+    loop {
+      (since, from) = bench.changes[at]
+      next = if is_climb {
+        from + if from >= 1024.0 { 1.0 } else { 0.5 }
+      } else {
+        from - if from > 1024.0 { 1.0 } else { 0.5 }
+      }
+
+      if if is_climb { next > target } else { next < target } { break }
+      (time, to) = bench.changes.get(at + 1) else {
+        expect outcome.abort == :stopped
+        return
+      }
+
+      expect if is_climb { from < to <= target } else { target <= to < from }
+      expect (to - from).abs() * 3600e6 <= F64(leg.rate * (time - since).micros())
+      at += 1
+    }
+  }
+
+  expect at == bench.changes.size - 1
 }

@@ -10,6 +10,8 @@ pub type Event =
   | ramp(Segment)
   | hold(Segment)
   | step(setpoint: Setpoint, reading: Reading)
+  | paused
+  | resumed
   | element_off
   | element_unknown  // The controller didn't take the command to turn it off.
   | finished
