@@ -2,22 +2,45 @@
 import cli
 import io
 import system
+import ./controller { Controller }
+import ./firing { Outcome }
+import ./journal { Journal }
 import ./limits
 import ./lines { Mistake }
+import ./log_file { LogFile }
+import ./operator { Operator }
 import ./plan { Plan }
+import ./progress { Progress }
 import ./report
 import ./schedule
+import ./simulation { Breakdown, Cue, Simulation }
 
 // Runs ramp-and-hold firing schedules on a kiln controller.
 type Command =
-  | check(schedule: cli.File, Check)  // check a schedule, and print its timetable
+  | check(schedule: cli.File, Check)        // check a schedule, and print its timetable
+  | simulate(schedule: cli.File, Simulate)  // fire a simulated kiln, without the waiting
 
 data Check {
   kiln: cli.File,  // the kiln's limits
 }
 
+type Span = Duration where it >= 0s, "can't be negative"
+
+data Simulate {
+  kiln: cli.File,         // the kiln's limits
+  log: cli.File,          // a new file for the log
+  pause_at: Span?,        // pause this long after the start
+  pause_for: Span = 30m,  // how long that pause lasts
+  fault: Breakdown?,      // what goes wrong
+  fault_at: Span = 1h,    // when it does
+}
+
 Command is cli.Cli
 Check is cli.Cli { kiln as "--kiln FILE" }
+
+Simulate is cli.Cli {
+  kiln as "--kiln FILE", log as "--log FILE", fault as "--fault"
+}
 
 // A schedule or a kiln's limits can't be used, and the message says where and why.
 type Refused { message: Text }
@@ -34,12 +57,46 @@ fn load_plan(schedule_file: cli.File, kiln_file: cli.File) -> Plan {
   plan.check(schedule.parse(schedule_text), kiln) catch e { fail refusal(schedule_file, e) }
 }
 
+fn simulate(checked: Plan, options: Simulate) -> Outcome {
+  var cues = List<Cue>()
+  if options.pause_at is some(at) {
+    cues.push(Cue { at, happening: :ask(:pause) })
+    cues.push(Cue { at: at + options.pause_for, happening: :ask(:resume) })
+  }
+
+  if options.fault is some(breakdown) {
+    cues.push(Cue { at: options.fault_at, happening: :break_down(breakdown) })
+  }
+
+  with Journal = LogFile.create(options.log.path(), "simulation"),
+      Journal = Progress { period: 1h, patience: forever },
+      Controller, Operator = Simulation(checked.limits, cues) {
+    firing.fire(checked)
+  }
+}
+
+// Reports all that went wrong. The exit code is that of the worst, which comes last.
+fn conclude(outcome: Outcome) -> u8 {
+  var exit_code: u8 = 0
+  if not outcome.is_log_saved { exit_code = complain(2, "the log is incomplete") }
+  if outcome.abort is some(abort) {
+    exit_code = complain(3, "aborted: {report.describe_abort(abort)}")
+  }
+
+  if not outcome.is_element_off {
+    exit_code = complain(4, "THE ELEMENT MAY STILL BE ON. Cut the kiln's power.")
+  }
+
+  exit_code
+}
+
 fn run(command: Command) -> u8 {
   match command {
     :check(file, options) => {
       io.write_stdout(report.timetable(load_plan(file, options.kiln)))
       0
     }
+    :simulate(file, options) => conclude(simulate(load_plan(file, options.kiln), options))
   }
 }
 

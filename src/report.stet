@@ -1,7 +1,9 @@
 // The words that people see.
 import unicode
+import ./journal { Abort, Event }
 import ./lines { show }
 import ./plan { Plan }
+import ./ramp { Ramp }
 import ./setpoint { Setpoint, exact, round_down, to_half }
 
 // A real firing starts from whatever the thermocouple reads.
@@ -17,7 +19,7 @@ pub fn timetable(plan: Plan) -> Text {
     ramp_time = if ramp.can_start_from(from) { ramp.time_between(from, to) } else { 0s }
     total += ramp_time + segment.hold
     rows.push([
-      "{ramp.direction.name} {show(ramp.rate)}/h to {show(ramp.target)}",
+      describe_ramp(ramp),
       temperature(to),
       register(to),
       clock(ramp_time),
@@ -32,12 +34,44 @@ pub fn timetable(plan: Plan) -> Text {
     + "The schedule is within the kiln's limits. Times assume a start at {assumed_start} degrees.\n"
 }
 
+pub fn describe(event: Event) -> Text {
+  match event {
+    :element_on => "element on"
+    :ramp(segment) => describe_ramp(segment.ramp)
+    :hold(segment) =>
+      "hold at {temperature(segment.ramp.hold_setpoint())} for {clock(segment.hold)}"
+    :step(setpoint, reading) => "setpoint {rounded(setpoint)}, kiln {rounded(reading)}"
+    :paused => "paused"
+    :resumed => "resumed"
+    :element_off => "element off"
+    :element_unknown => "the element may still be on"
+    :finished => "finished"
+    :aborted(abort) => "aborted: {describe_abort(abort)}"
+  }
+}
+
+pub fn describe_abort(abort: Abort) -> Text {
+  match abort {
+    :fault(fault) => copy fault.message
+    :runaway(setpoint, reading) =>
+      "the kiln is at {rounded(reading)}, too far from the setpoint of {rounded(setpoint)}"
+    :stopped => "stopped by the operator"
+    :log_failed => "the log can't be written"
+  }
+}
+
+fn describe_ramp(ramp: Ramp) -> Text {
+  "{ramp.direction.name} {show(ramp.rate)}/h to {show(ramp.target)}"
+}
+
+fn rounded(setpoint: Setpoint) -> Text { F64(to_half(setpoint).to_f32()).to_fixed(1) }
+
 // Every digit of the setpoint, since rounding it for show could make it seem to overshoot.
-fn temperature(setpoint: Setpoint) -> Text { "{F64(to_half(setpoint).to_f32())}" }
+pub fn temperature(setpoint: Setpoint) -> Text { "{F64(to_half(setpoint).to_f32())}" }
 
-fn register(setpoint: Setpoint) -> Text { "0x{setpoint.hex(4)}" }
+pub fn register(setpoint: Setpoint) -> Text { "0x{to_half(setpoint).bits().hex(4)}" }
 
-fn clock(time: Duration) -> Text {
+pub fn clock(time: Duration) -> Text {
   seconds = time.seconds()
   "{seconds / 3600}:{(seconds / 60 % 60).zero_pad(2)}:{(seconds % 60).zero_pad(2)}"
 }
