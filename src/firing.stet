@@ -192,11 +192,16 @@ fn Firing.keep(edit self, time: Duration) {
 
 // A pause only stops the schedule's clock. The kiln stays hot, so the steps go on watching it.
 fn Firing.obey(edit self, request: Request) {
-  match request {
-    :pause => if not replace(edit @is_paused, true) { log(:paused) }
-    :resume => if replace(edit @is_paused, false) { log(:resumed) }
+  should_pause = match request {
+    :pause => true
+    :resume => false
+    :toggle_pause => not @is_paused
     :stop => fail Abort.stopped
   }
+
+  if should_pause == @is_paused { return }
+  @is_paused = should_pause
+  log(if should_pause { :paused } else { :resumed })
 }
 
 // Writes a setpoint, and reads back the thermocouple.

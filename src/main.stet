@@ -1,12 +1,15 @@
 // The command line: reads the files that it names, runs a command and chooses the exit code.
 import cli
 import io
+import sockets
 import system
 import ./controller { Controller }
+import ./device { Device, NotAController }
 import ./firing { Outcome }
 import ./journal { Journal }
 import ./limits
 import ./lines { Mistake }
+import ./live { Live }
 import ./log_file { LogFile }
 import ./operator { Operator }
 import ./plan { Plan }
@@ -17,8 +20,9 @@ import ./simulation { Breakdown, Cue, Simulation }
 
 // Runs ramp-and-hold firing schedules on a kiln controller.
 type Command =
-  | check(schedule: cli.File, Check)        // check a schedule, and print its timetable
+  | check(schedule: cli.File, Check)  // check a schedule, and print its timetable
   | simulate(schedule: cli.File, Simulate)  // fire a simulated kiln, without the waiting
+  | fire(schedule: cli.File, Fire)  // fire a kiln. Ctrl-Z pauses and resumes, and Ctrl-C aborts
 
 data Check {
   kiln: cli.File,  // the kiln's limits
@@ -35,11 +39,21 @@ data Simulate {
   fault_at: Span = 1h,    // when it does
 }
 
+data Fire {
+  kiln: cli.File,        // the kiln's limits
+  log: cli.File,         // a new file for the log
+  controller: cli.File,  // the controller's registers
+}
+
 Command is cli.Cli
 Check is cli.Cli { kiln as "--kiln FILE" }
 
 Simulate is cli.Cli {
   kiln as "--kiln FILE", log as "--log FILE", fault as "--fault"
+}
+
+Fire is cli.Cli {
+  kiln as "--kiln FILE", log as "--log FILE", controller as "--controller FILE"
 }
 
 // A schedule or a kiln's limits can't be used, and the message says where and why.
@@ -57,7 +71,7 @@ fn load_plan(schedule_file: cli.File, kiln_file: cli.File) -> Plan {
   plan.check(schedule.parse(schedule_text), kiln) catch e { fail refusal(schedule_file, e) }
 }
 
-fn simulate(checked: Plan, options: Simulate) -> Outcome {
+fn run_simulation(checked: Plan, options: Simulate) -> Outcome {
   var cues = List<Cue>()
   if options.pause_at is some(at) {
     cues.push(Cue { at, happening: :ask(:pause) })
@@ -73,6 +87,17 @@ fn simulate(checked: Plan, options: Simulate) -> Outcome {
       Controller, Operator = Simulation(checked.limits, cues) {
     firing.fire(checked)
   }
+}
+
+fn run_firing(checked: Plan, options: Fire) -> Outcome {
+  sockets.receive_signals(live.signals, queue => {
+    with Controller = Device.open(options.controller.path()),
+        Journal = LogFile.create(options.log.path(), "firing at {Clock.now()}"),
+        Journal = Progress { period: 1m, patience: 100ms },
+        Operator = Live { queue, began: Clock.monotonic() } {
+      firing.fire(checked)
+    }
+  })
 }
 
 // Reports all that went wrong. The exit code is that of the worst, which comes last.
@@ -96,7 +121,8 @@ fn run(command: Command) -> u8 {
       io.write_stdout(report.timetable(load_plan(file, options.kiln)))
       0
     }
-    :simulate(file, options) => conclude(simulate(load_plan(file, options.kiln), options))
+    :simulate(file, options) => conclude(run_simulation(load_plan(file, options.kiln), options))
+    :fire(file, options) => conclude(run_firing(load_plan(file, options.kiln), options))
   }
 }
 
@@ -109,6 +135,7 @@ fn main() -> u8 {
   run(command) catch e {
     match e {
       Refused(refused) => complain(1, refused.message)
+      NotAController(_) => complain(2, "--controller isn't a kiln controller's registers")
       io.Error(error) => complain(2, error.unquoted())
     }
   }

@@ -1,13 +1,25 @@
 // These tests run the real main on a simulated machine.
-import server/scenarios { CommandResult, read_file, run_command, write_file }
+import unix { SignalKind }
+import server/scenarios {
+  CommandResult, HostProcess, read_file, read_file_bytes, run_command, start_command, wait,
+  write_file,
+}
 
 const studio: Str = embed "../examples/studio.kiln"
 const glaze: Str = embed "../examples/glaze.schedule"
 
 const brief = "climb 225/h to 20.2 hold 2s\n"
 
+// A controller at 20 degrees, with its element off, that still has 1,220 from its last firing.
+const idle: [u8] = ['K', 'C', 0, 0, 0x00, 0x4D, 0xC4, 0x64, 0, 0]
+
 fn with_tool(scene: fn()) {
-  files: [(Str, [u8])] = [("studio", studio), ("glaze", glaze), ("brief", brief)]
+  files: [(Str, [u8])] = [
+    ("studio", studio),
+    ("glaze", glaze),
+    ("brief", brief),
+    ("registers", idle),
+  ]
   scenarios.run(main, autostart: false, files: files, scene)
 }
 
@@ -102,5 +114,108 @@ test "a log never replaces a file" with scenarios {
     expect run_command("simulate brief --kiln studio --log glaze")
       == complaint(2, "glaze: it already exists")
     expect read_file("glaze") == glaze
+  })
+}
+
+fn fire_command(schedule_name: Str, log_name: Str = "out") -> Text {
+  "fire {schedule_name} --kiln studio --controller registers --log {log_name}"
+}
+
+fn registers() -> List<u8> {
+  read_file_bytes("registers") else panic("the scene has registers")
+}
+
+fn setpoint_word() -> u16? { registers().le16(6) }
+fn element_word() -> u16? { registers().le16(8) }
+
+fn start_glaze() -> HostProcess {
+  process = start_command(fire_command("glaze"))
+  wait(10s)
+  expect element_word() == 1
+  process
+}
+
+fn expect_abort(process: HostProcess, timeout: Duration, reason: Str) {
+  expect process.wait_for_exit(timeout) == 3
+  expect process.stderr() == "kiln: aborted: {reason}\n"
+  expect element_word() == 0
+  expect read_file("out") is some(log) and log.ends_with("\"aborted: {reason}\"\n")
+}
+
+test "fire leaves the controller at the last hold, with its element off" with scenarios {
+  with_tool(() => {
+    expect run_command(fire_command("brief")).exit_code == 0
+    expect (setpoint_word(), element_word()) == (0x4D0C, 0)
+  })
+}
+
+test "nothing is written for a refused schedule, or to a file that isn't a controller"
+    with scenarios {
+  with_tool(() => {
+    write_file("hot", "climb 100/h to 1400")
+    expect run_command(fire_command("hot")).exit_code == 1
+    expect run_command("fire brief --kiln studio --controller glaze --log out")
+      == complaint(2, "--controller isn't a kiln controller's registers")
+    expect registers() == idle and read_file("glaze") == glaze and read_file("out") is none
+  })
+}
+
+test "a kiln that doesn't heat is given up on" with scenarios {
+  with_tool(() => {
+    expect_abort(start_glaze(), 25m, "the kiln is at 20.0, too far from the setpoint of 60.0")
+  })
+}
+
+test "a signal to stop turns the element off" with scenarios {
+  signal = each(SignalKind.int, :term, :hup, :quit)
+  with_tool(() => {
+    process = start_glaze()
+    process.signal(signal)
+    expect_abort(process, 100ms, "stopped by the operator")
+  })
+}
+
+test "signals pause and resume a firing" with scenarios {
+  (pause, resume) = each((SignalKind.tstp, SignalKind.tstp), (:usr1, :usr2))
+  with_tool(() => {
+    process = start_glaze()
+    process.signal(pause)
+    wait(1s)
+    paused_at = setpoint_word()
+    wait(1m)
+    expect setpoint_word() == paused_at and element_word() == 1
+
+    process.signal(resume)
+    wait(2s)
+    expect setpoint_word() != paused_at
+  })
+}
+
+test "a second firing can't disturb the first" with scenarios {
+  with_tool(() => {
+    first = start_glaze()
+    expect run_command(fire_command("brief", "second")) == complaint(2, "registers: it's busy")
+    expect element_word() == 1 and first.exit_code() is none
+  })
+}
+
+test "a firing outlives the reader of its output" with scenarios {
+  with_tool(() => {
+    process = start_command(fire_command("brief"))
+    process.close_output()
+    expect process.wait_for_exit(1m) == 0
+    expect element_word() == 0
+  })
+}
+
+// A program that's been killed can't write anything, so that's left out.
+test "whatever file operation fails, the element ends up off or the operator is told"
+    with scenarios {
+  with_tool(() => {
+    ran = simulate(except: [:crash, :power_loss], () => run_command(fire_command("brief")))
+    expect element_word() == 0 or ran.exit_code == 4
+    if ran.exit_code == 0 {
+      expect read_file("out") is some(log) and log.ends_with("\"finished\"\n")
+    }
   })
 }

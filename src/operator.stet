@@ -1,6 +1,6 @@
 // The clock that a firing runs by, and the person who can interrupt it.
 
-pub type Request = pause | resume | stop
+pub type Request = pause | resume | toggle_pause | stop
 
 pub port Operator {
   // The time since the firing began. It never goes backward.

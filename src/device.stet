@@ -1,0 +1,43 @@
+// A real controller, whose registers are 16-bit little-endian words at fixed offsets in a file.
+import io
+import ./controller { Controller, Input, Output }
+
+pub type Device { file: io.File }
+
+// The file doesn't begin with the controller's signature.
+pub data NotAController {}
+
+const signature = "KC"
+const block_size = 10
+
+table input_offset(register: Input) -> Size {
+  :status       => 2
+  :thermocouple => 4
+}
+
+table output_offset(register: Output) -> Size {
+  :setpoint => 6
+  :element  => 8
+}
+
+// The lock keeps a second firing off the same kiln. The signature keeps a mistyped name from
+// getting setpoints written into some other file.
+pub fn Device.open(path: Path) -> Device {
+  file = io.open_to_write(path, create: false)
+  file.lock(wait: 0s)
+  block = file.read_exact(0, block_size) else fail NotAController {}
+  if not block.starts_with(signature) { fail NotAController {} }
+  Device { file }
+}
+
+pub Device is Controller {
+  fn read(self, register: Input) -> Controller.read {
+    bytes = @file.read_exact(input_offset(register), 2) catch _ { return :failed }
+    if bytes?.le16(0) is some(word) { :word(word) } else { :failed }
+  }
+
+  fn write(self, register: Output, word: u16) -> Controller.write {
+    @file.write_at(output_offset(register), word.le_bytes()) catch _ { return :failed }
+    :done
+  }
+}
