@@ -1,0 +1,96 @@
+#!/usr/bin/env python3
+"""Plays the controller for the built program, $PROGRAM, with a real clock, pipes and signals."""
+import csv
+import os
+import signal
+import struct
+import subprocess
+import time
+
+STATUS, THERMOCOUPLE, SETPOINT, ELEMENT = 2, 4, 6, 8
+
+with open("kiln", "w") as file:
+    file.write("max_temperature 1300\nmax_climb 9999\nmax_cool 9999\nrunaway 40\n")
+
+
+class Firing:
+    def __init__(self, name, schedule, stdout=subprocess.DEVNULL):
+        self.log = f"{name}.csv"
+        with open(f"{name}.schedule", "w") as file:
+            file.write(schedule)
+        self.registers = os.open(f"{name}.registers", os.O_RDWR | os.O_CREAT)
+        os.write(self.registers, struct.pack("<2sHeeH", b"KC", 0, 1022, 0, 0))
+        self.process = subprocess.Popen(
+            [os.environ["PROGRAM"], "fire", f"{name}.schedule", "--kiln", "kiln",
+             "--controller", f"{name}.registers", "--log", self.log],
+            stdout=stdout,
+        )
+
+    def __enter__(self):
+        return self
+
+    def __exit__(self, *_):
+        self.process.kill()
+        self.process.wait()
+
+    def get(self, offset, form):
+        return struct.unpack(form, os.pread(self.registers, 2, offset))[0]
+
+    def put(self, offset, form, value):
+        os.pwrite(self.registers, struct.pack(form, value), offset)
+
+    def rows(self):
+        if not os.path.exists(self.log):
+            return []
+        with open(self.log) as file:
+            return list(csv.DictReader(file))
+
+    def wait_for(self, detail):
+        deadline = time.monotonic() + 30
+        while not any(row["detail"] == detail for row in self.rows()):
+            assert time.monotonic() < deadline, f"the log never said {detail!r}"
+            time.sleep(0.01)
+
+    def expect_end(self, exit_code, detail):
+        assert self.process.wait(timeout=60) == exit_code, self.process.returncode
+        assert self.get(ELEMENT, "<H") == 0
+        assert [row["detail"] for row in self.rows()[-2:]] == ["element off", detail]
+
+
+# Three degrees at 3,600 an hour take three seconds, and the hold takes one more.
+began = time.monotonic()
+with Firing("whole", "climb 3600/h to 1025.9 hold 1s") as firing:
+    firing.expect_end(0, "finished")
+    assert time.monotonic() - began >= 4
+    assert firing.get(SETPOINT, "<e") == 1025
+
+with Firing("paused", "climb 3600/h to 1060") as firing:
+    firing.wait_for("element on")
+    firing.process.send_signal(signal.SIGTSTP)
+    firing.wait_for("paused")
+    paused_at = firing.get(SETPOINT, "<e")
+    time.sleep(2.5)
+    assert firing.get(SETPOINT, "<e") == paused_at
+    firing.process.send_signal(signal.SIGTSTP)
+    firing.wait_for("resumed")
+    firing.process.send_signal(signal.SIGINT)
+    firing.expect_end(3, "aborted: stopped by the operator")
+
+with Firing("runaway", "climb 1/h to 1022 hold 1h") as firing:
+    firing.wait_for("element on")
+    firing.put(THERMOCOUPLE, "<e", 1063)
+    firing.expect_end(3, "aborted: the kiln is at 1063.0, too far from the setpoint of 1022.0")
+
+# A full pipe that nobody reads, like a terminal after Ctrl-S, mustn't keep the element on.
+_, full_pipe = os.pipe()
+os.set_blocking(full_pipe, False)
+try:
+    while True:
+        os.write(full_pipe, b"x")
+except BlockingIOError:
+    os.set_blocking(full_pipe, True)
+
+with Firing("stalled", "climb 1/h to 1022 hold 1h", stdout=full_pipe) as firing:
+    firing.wait_for("element on")
+    firing.put(STATUS, "<H", 1)
+    firing.expect_end(3, "aborted: the thermocouple is open")

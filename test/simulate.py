@@ -1,0 +1,65 @@
+#!/usr/bin/env python3
+"""Simulates long firings with the built program, $PROGRAM, and checks every step in their logs.
+
+It decodes the register with Python's own half floats, and compares exact fractions.
+"""
+import csv
+import os
+import struct
+import subprocess
+from fractions import Fraction
+
+
+def check_firing(name, segments):
+    with open("kiln", "w") as file:
+        file.write("max_temperature 65504\nmax_climb 65504\nmax_cool 65504\nrunaway 100\n")
+    with open(name, "w") as file:
+        file.writelines("{} {}/h to {} hold {}s\n".format(*segment) for segment in segments)
+    subprocess.run(
+        [os.environ["PROGRAM"], "simulate", name, "--kiln", "kiln", "--log", f"{name}.csv"],
+        stdout=subprocess.DEVNULL, check=True,
+    )
+
+    upcoming = iter(segments)
+    setpoint, stepped_at, hold_ends, is_holding = 20, 0, None, False
+    with open(f"{name}.csv") as file:
+        rows = list(csv.DictReader(file))
+    for row in rows:
+        now = Fraction(row["seconds"])
+        if row["event"] in ("ramp", "end"):
+            assert hold_ends in (None, now), row
+        if row["event"] == "ramp":
+            verb, rate, target, hold = next(upcoming)
+            sign = 1 if verb == "climb" else -1
+            changed_at, is_holding = now, False
+        elif row["event"] == "hold":
+            hold_ends, is_holding = now + hold, True
+            gap = sign * (Fraction(target) - setpoint)
+            assert 0 <= gap < Fraction(target) / 1024, row
+        elif row["event"] == "step":
+            assert now - stepped_at <= 1, row
+            stepped_at = now
+            word = int(row["register"], 16)
+            written = Fraction(struct.unpack("<e", struct.pack("<H", word))[0])
+            assert written == Fraction(float(row["setpoint"])), row
+            if written != setpoint:
+                assert not is_holding, row
+                assert sign * (Fraction(target) - written) >= 0, row
+                assert 0 < sign * (written - setpoint) <= Fraction(rate) * (now - changed_at) / 3600, row
+                setpoint, changed_at = written, now
+
+    assert next(upcoming, None) is None
+    assert [row["detail"] for row in rows[-2:]] == ["element off", "finished"]
+
+
+check_firing("glaze", [
+    ("climb", "100", "600.3", 1200),
+    ("climb", "333.3", "1220.7", 600),
+    ("cool", "61", "800.2", 1),
+])
+
+# Every exponent that's above room temperature, out to the largest half float and back.
+check_firing("widest", [
+    ("climb", "65504", "65504", 5),
+    ("cool", "9999.9", "20.1", 5),
+])
