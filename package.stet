@@ -5,3 +5,4 @@ limits src/main.stet
   may read args
   may edit $--log, $--controller
   only src/controller may use src/controller.Controller
+  only src/firing, src/progress may use src/journal.Journal

@@ -1,4 +1,6 @@
 // The command line: reads the files that it names, runs a command and chooses the exit code.
+must only panic explicitly
+
 import cli
 import io
 import sockets
@@ -91,6 +93,9 @@ fn run_simulation(checked: Plan, options: Simulate) -> Outcome {
 
 fn run_firing(checked: Plan, options: Fire) -> Outcome {
   sockets.receive_signals(live.signals, queue => {
+    // A panic in the device, the log or the progress lines would leave the element on.
+    claim never panics
+
     with Controller = Device.open(options.controller.path()),
         Journal = LogFile.create(options.log.path(), "firing at {Clock.now()}"),
         Journal = Progress { period: 1m, patience: 100ms },
