@@ -87,11 +87,16 @@ pub fn fire(plan: Plan) -> Outcome {
 }
 
 fn run(plan: Plan) {
+  claim Journal.close never called
   claim if succeeds { not has_gone_wrong() }
 
   spec hottest = round_down(exact(plan.limits.max_temperature))
   var firing = start(plan.segments[0].ramp, plan.limits)
-  for segment in plan.segments {
+  for index, segment in plan.segments {
+    invariant if plan.segments.get(index) is some(next) {
+      not overshoots(next.ramp, firing.setpoint)
+    }
+
     invariant not has_gone_wrong()
     invariant firing.setpoint <= hottest
 
@@ -108,6 +113,7 @@ fn run(plan: Plan) {
 // The first ramp begins at the kiln's own temperature, or at its hold if the kiln is warmer.
 fn start(first: Ramp, limits: Limits) -> Firing {
   proved require first.direction == :climb
+  claim if succeeds { not overshoots(first, result.setpoint) }
   claim if succeeds { not has_gone_wrong() }
   claim before Controller.write(register, word) {
     register == :element
