@@ -59,6 +59,44 @@ test "a firing climbs, holds, cools and turns the element off"
   expect_safe_ending()
 }
 
+// When each ramp and each hold began.
+fn timeline() -> List<Text> {
+  Journal.record.calls.filter_map(call => match call.args.event {
+    :ramp(segment) => "{call.args.time} ramp to {segment.ramp.target}"
+    :hold(_) => "{call.args.time} hold"
+    else => none
+  })
+}
+
+test "a schedule of eight segments runs each ramp and each hold for just its time"
+    with Controller, Operator = kiln_at(20.0) {
+  outcome = fire_text("""
+    climb 3600/h to 40 hold 11s
+    climb 1800/h to 60 hold 12s
+    climb 900/h to 70
+    cool 3600/h to 50 hold 14s
+    climb 3600/h to 140 hold 15s
+    climb 1800/h to 170 hold 16s
+    climb 1/h to 170 hold 17s
+    cool 1800/h to 150 hold 18s
+    """)
+
+  expect outcome.abort is none
+  expect timeline() == [
+    "0s ramp to 40.0", "20s hold",
+    "31s ramp to 60.0", "71s hold",
+    "83s ramp to 70.0",
+    "123s ramp to 50.0", "143s hold",
+    "157s ramp to 140.0", "247s hold",
+    "262s ramp to 170.0", "322s hold",
+    "338s ramp to 170.0", "338s hold",
+    "355s ramp to 150.0", "395s hold",
+  ]
+
+  expect end_time() == 413s
+  expect_safe_ending()
+}
+
 test "a hold rewrites the last step's register value every second"
     with Controller, Operator = kiln_at(1024.0) {
   _ = fire_text("climb 3600/h to 1025.9 hold 3.5s")
@@ -165,19 +203,38 @@ type Millis = Int where 0 <= it <= 3000
 type Tenths = Int where 10_200 <= it <= 10_280
 type Pace = Int where 500 <= it <= 3600
 data Leg { target: Tenths, rate: Pace, hold: Millis }
-type Legs = List<Leg> where 1 <= it.size <= 4
+type Legs = List<Leg> where 1 <= it.size <= 8
 
 // What a wait really does: it may run late, or be cut short by a request.
 type Hiccup = late(Millis) | early(Request)
 
 // A machine with an unsteady clock, whose kiln is always exactly at its setpoint. It notes each
-// change of setpoint as the controller would see it.
+// change of setpoint as the controller would see it, by a clock that stops during a pause.
 type Bench {
   hiccups: List<Hiccup>,
   write_time: Duration,
   time: Duration = 0s,
+  is_paused: Bool = false,
+  running_time: Duration = 0s,
   word: u16 = 0x63F8,  // 1,020
   changes: List<(Duration, F64)> = [(0s, 1020.0)],
+  off_at: Duration = 0s,
+}
+
+fn Bench.pass(edit self, time: Duration) {
+  @time += time
+  if not @is_paused { @running_time += time }
+}
+
+fn Bench.ask(edit self, request: Request) -> Operator.wait {
+  @is_paused = match request {
+    :pause => true
+    :resume => false
+    :toggle_pause => not @is_paused
+    :stop => @is_paused
+  }
+
+  :asked(request)
 }
 
 Bench is Controller {
@@ -187,9 +244,12 @@ Bench is Controller {
 
   fn write(edit self, register: Output, word: u16) -> Controller.write {
     // A write may take effect at any point in its time, so alternate between the two ends.
-    lands_at = if @changes.size % 2 == 0 { @time } else { @time + @write_time }
-    @time += @write_time
+    began_at = @running_time
+    @pass(@write_time)
+    lands_at = if @changes.size % 2 == 0 { began_at } else { @running_time }
+    if register == :element and word == 0 { @off_at = began_at }
     if register == :setpoint and word != @word {
+      expect not @is_paused
       @word = word
       @changes.push((lands_at, F64(F16.from_bits(word).to_f32())))
     }
@@ -204,19 +264,19 @@ Bench is Operator {
   fn wait(edit self, time: Duration) -> Operator.wait {
     match @hiccups.pop() {
       some(:early(request)) => {
-        @time += time / 2
-        return :asked(request)
+        @pass(time / 2)
+        return @ask(request)
       }
-      some(:late(millis)) => @time += time + millis * 1ms
-      none => @time += time
+      some(:late(millis)) => @pass(time + millis * 1ms)
+      none => @pass(time)
     }
 
     // Once the hiccups run out, this ends any pause.
-    if @hiccups.is_empty() { :asked(:resume) } else { :elapsed }
+    if @hiccups.is_empty() { @ask(:resume) } else { :elapsed }
   }
 }
 
-test "no change overshoots or beats its rate, however unsteady the clock is" (
+test "no change overshoots, beats its rate or cuts a hold short, however unsteady the clock is" (
   legs: Legs,
   hiccups: List<Hiccup>,
   write_millis: Millis,
@@ -239,7 +299,7 @@ test "no change overshoots or beats its rate, however unsteady the clock is" (
   expect_safe_ending()
 
   // Each leg's changes run until the next half float along would be past its target.
-  var at = 0
+  var at = 0, holds = 0s  // the holds that the current setpoint has to last for
   for index, leg in legs {
     target = F64(leg.target) / 10.0
     is_climb = index == 0 or leg.target >= legs[index - 1].target
@@ -258,10 +318,14 @@ test "no change overshoots or beats its rate, however unsteady the clock is" (
       }
 
       expect if is_climb { from < to <= target } else { target <= to < from }
-      expect (to - from).abs() * 3600e6 <= F64(leg.rate * (time - since).micros())
+      expect (to - from).abs() * 3600e6 <= F64(leg.rate * (time - since - holds).micros())
       at += 1
+      holds = 0s
     }
+
+    holds += leg.hold * 1ms
   }
 
   expect at == bench.changes.size - 1
+  expect bench.off_at - bench.changes[at].0 >= holds or outcome.abort == :stopped
 }

@@ -9,6 +9,8 @@ import struct
 import subprocess
 from fractions import Fraction
 
+MICROSECOND = Fraction(1, 1_000_000)
+
 
 def check_firing(name, segments):
     with open("kiln", "w") as file:
@@ -21,21 +23,22 @@ def check_firing(name, segments):
     )
 
     upcoming = iter(segments)
-    setpoint, stepped_at, hold_ends, is_holding = 20, 0, None, False
+    setpoint, stepped_at, target, is_holding = 20, 0, None, False
     with open(f"{name}.csv") as file:
         rows = list(csv.DictReader(file))
     for row in rows:
         now = Fraction(row["seconds"])
-        if row["event"] in ("ramp", "end"):
-            assert hold_ends in (None, now), row
+        if row["event"] in ("ramp", "end") and target is not None:
+            # The segment before reached its hold, and stayed there for just as long as it should.
+            assert 0 <= sign * (Fraction(target) - setpoint) < Fraction(target) / 1024, row
+            assert now - changed_at == hold and is_holding == (hold > 0), row
         if row["event"] == "ramp":
             verb, rate, target, hold = next(upcoming)
             sign = 1 if verb == "climb" else -1
             changed_at, is_holding = now, False
         elif row["event"] == "hold":
-            hold_ends, is_holding = now + hold, True
-            gap = sign * (Fraction(target) - setpoint)
-            assert 0 <= gap < Fraction(target) / 1024, row
+            assert now == changed_at, row
+            is_holding = True
         elif row["event"] == "step":
             assert now - stepped_at <= 1, row
             stepped_at = now
@@ -46,6 +49,8 @@ def check_firing(name, segments):
                 assert not is_holding, row
                 assert sign * (Fraction(target) - written) >= 0, row
                 assert 0 < sign * (written - setpoint) <= Fraction(rate) * (now - changed_at) / 3600, row
+                # Nor is it a microsecond slower than the rate needs.
+                assert abs(written - setpoint) > Fraction(rate) * (now - changed_at - MICROSECOND) / 3600, row
                 setpoint, changed_at = written, now
 
     assert next(upcoming, None) is None
@@ -56,6 +61,18 @@ check_firing("glaze", [
     ("climb", "100", "600.3", 1200),
     ("climb", "333.3", "1220.7", 600),
     ("cool", "61", "800.2", 1),
+])
+
+# A glass-fusing schedule, with as many segments as a real one.
+check_firing("fuse", [
+    ("climb", "222", "538", 900),
+    ("climb", "333", "663.3", 1800),
+    ("climb", "333", "804.4", 600),
+    ("cool", "999", "482.2", 3600),
+    ("cool", "55.5", "427", 0),
+    ("climb", "100", "440", 300),
+    ("cool", "111", "371.1", 120),
+    ("cool", "333", "50", 60),
 ])
 
 # Every exponent that's above room temperature, out to the largest half float and back.
