@@ -256,10 +256,17 @@ fn wait(time: Duration) -> Request? {
 fn turn_off() -> Bool {
   for _ in 1..off_attempts {
     if controller.turn_off() { return true }
-    _ = wait(off_retry_delay)
+    wait_out(off_retry_delay)
   }
 
   controller.turn_off()
+}
+
+// Requests don't cut this short, or a few signals in a row would use up every attempt at once.
+fn wait_out(time: Duration) {
+  end = Operator.now() + time
+  var left = time
+  while left > 0s and Operator.wait(left) is :asked(_) { left = min(left, end - Operator.now()) }
 }
 
 fn log(event: Event) {

@@ -174,6 +174,24 @@ test "an element that can't be turned off is reported, and logged"
   expect Journal.record(event: :element_off) never called
 }
 
+// An operator who sees that the kiln is still heating is likely to press Ctrl-C again and again.
+test "element-off is tried every 200 ms, whatever the operator asks for meanwhile" {
+  requests: List<Cue> = each(
+    [],
+    [ask(2.01s, :stop), ask(2.01s, :stop), ask(2.01s, :pause), ask(2.01s, :stop)],
+    [ask(2.05s, :stop), ask(2.1s, :resume), ask(2.4s, :stop), ask(2.7s, :stop)],
+  )
+  refusals = each(0..=5)
+  with Controller, Operator = kiln_at(600.0, requests) {
+    // These are the first setpoint, element-on, and the step after a second.
+    for _ in 0..3 { Controller.write.answer_next(:done) }
+    for _ in 0..refusals { Controller.write.answer_next(:failed) }
+    expect fire_text("climb 1/h to 600 hold 2s").is_element_off == (refusals < 5)
+    expect Controller.write(:element, 0).calls.size == min(refusals + 1, 5)
+    expect end_time() == 2s + min(refusals, 4) * 200ms
+  }
+}
+
 test "a pause puts off the rest of a ramp, which doesn't catch up"
     with Controller, Operator = kiln_at(1022.0, [ask(4s, :pause), ask(104s, :resume)]) {
   expect fire_text(peak).abort is none
