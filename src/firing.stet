@@ -154,7 +154,9 @@ fn Firing.follow(edit self, segment: Segment) {
   }
 
   log(:ramp(segment))
+  @read_clock()
   @kept_for = 0s  // Time spent in a hold doesn't pay for this ramp's first step.
+  @step_if_due()  // A run of very short segments would otherwise never make a step.
   while segment.ramp.next_step(@setpoint) is some(next) {
     invariant not has_gone_wrong()
     invariant @setpoint <= max(old @setpoint, segment.ramp.hold_setpoint())
@@ -192,8 +194,12 @@ fn Firing.keep(edit self, time: Duration) {
     @read_clock()
     if request is some(asked) { @obey(asked) }
     if @kept_for >= time and not @is_paused { return }
-    if @now >= @stepped_at + step_period { @step(@setpoint) }
+    @step_if_due()
   }
+}
+
+fn Firing.step_if_due(edit self) {
+  if @now >= @stepped_at + step_period { @step(@setpoint) }
 }
 
 // A pause only stops the schedule's clock. The kiln stays hot, so the steps go on watching it.

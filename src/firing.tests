@@ -131,6 +131,27 @@ test "a sensor fault aborts at the next step" {
   }
 }
 
+// Each row takes as long as a progress line does when the terminal is stalled.
+type SlowLog {}
+
+SlowLog is Journal {
+  fn record(self, _time: Duration, _event: Event) -> Journal.record {
+    _ = Operator.wait(100ms)
+    :saved
+  }
+
+  fn close(self) -> Journal.close { :saved }
+}
+
+test "the kiln is still watched through segments that are over as soon as they're logged" {
+  line = each("climb 1/h to 600\n", "climb 1/h to 600 hold 50ms\n")
+  cue = Cue { at: 1.5s, happening: :break_down(:open_thermocouple) }
+  with Controller, Operator = kiln_at(600.0, [cue]), Journal = SlowLog {} {
+    expect fire_text(line.repeat(50)).abort == :fault(:open_thermocouple)
+    expect end_time() is some(end) and end <= 2.5s
+  }
+}
+
 // The simulated kiln drifts by 2 degrees a second, so it's just at the margin after 5 seconds.
 test "a runaway in either direction aborts as soon as it's beyond the margin" {
   (breakdown, reading) = each((Breakdown.stuck_relay, F32(612.0)), (:dead_element, 588.0))
