@@ -3,8 +3,22 @@ import sockets
 import unix { SignalKind }
 import ./operator { Operator, Request }
 
-// Left alone, each of these would end or suspend the program with the element on.
-pub const signals: [SignalKind] = [:int, :term, :hup, :quit, :tstp, :usr1, :usr2]
+// Left alone, each of these would end or suspend the program with the element on. SIGPWR and the
+// real-time signals would too, but only Linux has them.
+pub const signals: [SignalKind] = [
+  :int,
+  :term,
+  :hup,
+  :quit,
+  :tstp,
+  :usr1,
+  :usr2,
+  :alrm,
+  :vtalrm,
+  :prof,
+  :xcpu,
+  :io,
+]
 
 table request_for(signal: SignalKind) -> Request {
   :tstp => :toggle_pause

@@ -167,7 +167,7 @@ test "a kiln that doesn't heat is given up on" with scenarios {
 }
 
 test "a signal to stop turns the element off" with scenarios {
-  signal = each(SignalKind.int, :term, :hup, :quit)
+  signal = each(SignalKind.int, :term, :hup, :quit, :alrm, :vtalrm, :prof, :xcpu, :io)
   with_tool(() => {
     process = start_glaze()
     process.signal(signal)

@@ -76,6 +76,13 @@ with Firing("paused", "climb 3600/h to 1060") as firing:
     firing.process.send_signal(signal.SIGINT)
     firing.expect_end(3, "aborted: stopped by the operator")
 
+# Nobody presses a key for these, but each would otherwise end the program with the element on.
+for name in ["SIGALRM", "SIGVTALRM", "SIGPROF", "SIGXCPU", "SIGIO"]:
+    with Firing(name, "climb 1/h to 1022 hold 1h") as firing:
+        firing.wait_for("element on")
+        firing.process.send_signal(getattr(signal, name))
+        firing.expect_end(3, "aborted: stopped by the operator")
+
 with Firing("runaway", "climb 1/h to 1022 hold 1h") as firing:
     firing.wait_for("element on")
     firing.put(THERMOCOUPLE, "<e", 1063)
