@@ -32,11 +32,23 @@ pub fn Device.open(path: Path) -> Device {
 
 pub Device is Controller {
   fn read(self, register: Input) -> Controller.read {
+    // A word only ever comes from the register's own two bytes, so a failure can't pass for one.
+    claim if result is :word(word) {
+      any io.File.read_exact(_, at, _) returned some(bytes) {
+        at == input_offset(register) and bytes.le16(0) == word
+      }
+    }
+
     bytes = @file.read_exact(input_offset(register), 2) catch _ { return :failed }
     if bytes?.le16(0) is some(word) { :word(word) } else { :failed }
   }
 
   fn write(self, register: Output, word: u16) -> Controller.write {
+    claim (result is :done) == io.File.write_at returned _
+    claim before io.File.write_at(_, at, bytes) {
+      at == output_offset(register) and bytes.size == 2 and bytes.le16(0) == word
+    }
+
     @file.write_at(output_offset(register), word.le_bytes()) catch _ { return :failed }
     :done
   }
