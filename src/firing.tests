@@ -178,6 +178,19 @@ test "a log that fails aborts the firing" with Controller, Operator = kiln_at(10
   expect_safe_ending()
 }
 
+test "a log that loses its ending, or can't be closed, is incomplete"
+    with Controller, Operator = kiln_at(600.0) {
+  // The first three rows are the step, element-on and the ramp.
+  for _ in 0..3 { Journal.record.answer_next(:saved) }
+  lost = each("element-off", "the end", "the close")
+  Journal.record.answer_next(if lost == "element-off" { :failed } else { :saved })
+  Journal.record.answer_next(if lost == "the end" { :failed } else { :saved })
+  Journal.close.answer_next(if lost == "the close" { :failed } else { :saved })
+  expect fire_text("climb 1/h to 600")
+    == Outcome { abort: none, is_element_off: true, is_log_saved: false }
+  expect_safe_ending()
+}
+
 test "the element-off command is repeated until it's taken"
     with Controller, Operator = kiln_at(1022.0) {
   for _ in 0..5 { Controller.write.answer_next(:failed) }

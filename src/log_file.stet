@@ -17,12 +17,16 @@ pub fn LogFile.create(path: Path, origin: Str) -> LogFile {
 
 pub LogFile is Journal {
   fn record(self, time: Duration, event: Event) -> Journal.record {
+    claim (result is :saved) == io.File.add returned _
+
     some(file) = @file else return :failed
     file.add(row(time, event)) catch _ { return :failed }
     :saved
   }
 
   fn close(edit self) -> Journal.close {
+    claim (result is :saved) == io.File.sync returned _
+
     file = @file.take() else return :failed
     file.sync() catch _ { return :failed }
     :saved

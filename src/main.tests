@@ -1,8 +1,8 @@
 // These tests run the real main on a simulated machine.
 import unix { SignalKind }
 import server/scenarios {
-  CommandResult, HostProcess, read_file, read_file_bytes, run_command, start_command, wait,
-  write_file,
+  CommandResult, HostProcess, main_host, read_file, read_file_bytes, run_command, start_command,
+  wait, write_file,
 }
 
 const studio: Str = embed "../examples/studio.kiln"
@@ -163,6 +163,29 @@ test "nothing is written for a refused schedule, or to a file that isn't a contr
 test "a kiln that doesn't heat is given up on" with scenarios {
   with_tool(() => {
     expect_abort(start_glaze(), 25m, "the kiln is at 20.0, too far from the setpoint of 60.0")
+  })
+}
+
+// Ten seconds in, the steps are being logged but not shown.
+test "a full disk ends the firing at its next step" with scenarios {
+  with_tool(() => {
+    process = start_glaze()
+    main_host().edit_disk(disk => disk.free_bytes = 0)
+    expect process.wait_for_exit(1.1s) == 3
+    expect process.stderr()
+      == "kiln: the log is incomplete\nkiln: aborted: the log can't be written\n"
+    expect element_word() == 0
+  })
+}
+
+test "a log that can't be synced is reported, though the firing finished" with scenarios {
+  with_tool(() => {
+    process = start_command(fire_command("brief"))
+    wait(1s)
+    main_host().edit_disk(disk => disk.failing_syncs = 1)
+    expect process.wait_for_exit(1m) == 2
+    expect process.stderr() == "kiln: the log is incomplete\n"
+    expect element_word() == 0
   })
 }
 

@@ -15,6 +15,10 @@ pub data Progress {
 
 pub Progress is Journal {
   fn record(edit self, time: Duration, event: Event) -> Journal.record {
+    // Shown or not, an event goes to the log once, and the firing gets the log's own answer.
+    claim Journal.record.calls.size == 1
+    claim Journal.record(time, event) returned result
+
     answer = Journal.record(time, event)
     if event is :step(_, _) {
       if time < @next_step_at { return answer }
