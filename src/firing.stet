@@ -36,6 +36,25 @@ spec fn has_gone_wrong() -> Bool {
   controller.read_temperature failed or check_for_runaway failed
 }
 
+// Whether this is the last setpoint that was written, and the controller took it.
+spec fn register_holds(setpoint: Setpoint) -> Bool {
+  last Controller.write(:setpoint, word) returned :done and setpoint_in(word) == setpoint
+}
+
+// The same, for a helper that may have nothing to write.
+spec fn writes_end_on(setpoint: Setpoint) -> Bool {
+  Controller.write(:setpoint) never called or register_holds(setpoint)
+}
+
+// The segment that was begun last. The write before the element goes on belongs to the first.
+spec fn current_segment(plan: Plan) -> Segment? {
+  plan.segments.get(max(Firing.begin.calls.size - 1, 0))
+}
+
+spec fn is_segment_over(plan: Plan) -> Bool {
+  current_segment(plan) is some(segment) and register_holds(segment.ramp.hold_setpoint())
+}
+
 pub fn fire(plan: Plan) -> Outcome {
   // However the firing ends, the last write is element-off, and the log is closed after it.
   claim Journal.close called
@@ -65,6 +84,24 @@ pub fn fire(plan: Plan) -> Outcome {
         and value(setpoint) <= exact(plan.limits.max_temperature))
   }
 
+  // The segments run in order, each to its end, and a firing only finishes after the last.
+  claim before Firing.begin(_, segment) {
+    plan.segments.get(Firing.begin.calls.size) == segment
+      and (Firing.begin.calls.size == 0 or is_segment_over(plan))
+  }
+
+  claim if result.abort is none {
+    Firing.begin.calls.size == plan.segments.size and is_segment_over(plan)
+  }
+
+  // No write is past the hold temperature of the segment that it's made in.
+  claim before Controller.write(register, word) {
+    register == :element
+      or (setpoint_in(word) is some(setpoint)
+        and current_segment(plan) is some(segment)
+        and not overshoots(segment.ramp, setpoint))
+  }
+
   var abort: Abort? = none
   run(plan) catch e {
     abort = match e {
@@ -89,6 +126,9 @@ pub fn fire(plan: Plan) -> Outcome {
 fn run(plan: Plan) {
   claim Journal.close never called
   claim if succeeds { not has_gone_wrong() }
+  claim if succeeds {
+    Firing.begin.calls.size == plan.segments.size and is_segment_over(plan)
+  }
 
   spec hottest = round_down(exact(plan.limits.max_temperature))
   var firing = start(plan.segments[0].ramp, plan.limits)
@@ -99,12 +139,15 @@ fn run(plan: Plan) {
 
     invariant not has_gone_wrong()
     invariant firing.setpoint <= hottest
+    invariant Firing.begin.calls.size == index and register_holds(firing.setpoint)
+    invariant index == 0 or is_segment_over(plan)
 
     prove segment.ramp.hold_setpoint() <= hottest
     prove every lower: Setpoint {
       if lower <= hottest { value(lower) <= exact(plan.limits.max_temperature) }
     }
 
+    firing.begin(segment)
     firing.follow(segment)
     if segment.hold > 0s { firing.hold(segment) }
   }
@@ -113,7 +156,10 @@ fn run(plan: Plan) {
 // The first ramp begins at the kiln's own temperature, or at its hold if the kiln is warmer.
 fn start(first: Ramp, limits: Limits) -> Firing {
   proved require first.direction == :climb
-  claim if succeeds { not overshoots(first, result.setpoint) }
+  claim if succeeds {
+    not overshoots(first, result.setpoint) and register_holds(result.setpoint)
+  }
+
   claim if succeeds { not has_gone_wrong() }
   claim before Controller.write(register, word) {
     register == :element
@@ -133,11 +179,20 @@ fn start(first: Ramp, limits: Limits) -> Firing {
   firing
 }
 
+fn Firing.begin(edit self, segment: Segment) {
+  claim @setpoint == old @setpoint
+
+  log(:ramp(segment))
+  @read_clock()
+  @kept_for = 0s  // Time spent in a hold doesn't pay for this ramp's first step.
+}
+
 fn Firing.follow(edit self, segment: Segment) {
   proved require not overshoots(segment.ramp, @setpoint)
   claim if succeeds { not has_gone_wrong() }
-  claim before Controller.write(_, word) {
-    setpoint_in(word) is some(setpoint)
+  claim before Controller.write(register, word) {
+    register == :setpoint
+      and setpoint_in(word) is some(setpoint)
       and not overshoots(segment.ramp, setpoint)
       and setpoint <= max(old @setpoint, segment.ramp.hold_setpoint())
   }
@@ -148,21 +203,13 @@ fn Firing.follow(edit self, segment: Segment) {
   }
 
   claim if succeeds { @setpoint == segment.ramp.hold_setpoint() }
-  claim if succeeds and Controller.write called {
-    last Controller.write(_, word) returned :done
-      and setpoint_in(word) == segment.ramp.hold_setpoint()
-  }
+  claim if succeeds { writes_end_on(segment.ramp.hold_setpoint()) }
 
-  log(:ramp(segment))
-  @read_clock()
-  @kept_for = 0s  // Time spent in a hold doesn't pay for this ramp's first step.
   @step_if_due()  // A run of very short segments would otherwise never make a step.
   while segment.ramp.next_step(@setpoint) is some(next) {
     invariant not has_gone_wrong()
     invariant @setpoint <= max(old @setpoint, segment.ramp.hold_setpoint())
-    invariant if Controller.write called {
-      last Controller.write(_, word) returned :done and setpoint_in(word) == @setpoint
-    }
+    invariant writes_end_on(@setpoint)
 
     @keep(next.wait)
     @step(next.setpoint)
@@ -173,6 +220,8 @@ fn Firing.hold(edit self, segment: Segment) {
   proved require @setpoint == segment.ramp.hold_setpoint()
   claim if succeeds { not has_gone_wrong() }
   claim before Controller.write(_, word) { setpoint_in(word) == segment.ramp.hold_setpoint() }
+  claim @setpoint == old @setpoint
+  claim if succeeds { writes_end_on(@setpoint) }
 
   log(:hold(segment))
   @keep(segment.hold)
@@ -183,10 +232,12 @@ fn Firing.keep(edit self, time: Duration) {
   claim @setpoint == old @setpoint
   claim before Controller.write(_, word) { setpoint_in(word) == old @setpoint }
   claim if succeeds { @kept_for >= time and not @is_paused }
+  claim if succeeds { writes_end_on(@setpoint) }
   claim if succeeds { not has_gone_wrong() }
 
   loop {
     invariant not has_gone_wrong()
+    invariant writes_end_on(@setpoint)
 
     @read_clock()
     until_step = @stepped_at + step_period - @now
@@ -218,6 +269,7 @@ fn Firing.obey(edit self, request: Request) {
 
 // Writes a setpoint, and reads back the thermocouple.
 fn Firing.step(edit self, setpoint: Setpoint) {
+  claim if succeeds { @setpoint == setpoint and register_holds(setpoint) }
   claim if succeeds { not has_gone_wrong() }
   claim if succeeds {
     any controller.read_temperature returned reading {
