@@ -60,7 +60,9 @@ pub fn read_temperature() -> Reading {
 
 pub fn write_setpoint(setpoint: Setpoint) {
   claim before Controller.write(register, word) {
-    register == :setpoint and from_half(F16.from_bits(word)) == setpoint
+    register == :setpoint
+      and from_half(F16.from_bits(word)) == setpoint
+      and Controller.write never called
   }
 
   claim succeeds == Controller.write returned :done

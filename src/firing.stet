@@ -9,7 +9,7 @@ import ./operator { Operator, Request }
 import ./plan { Plan }
 import ./ramp { Ramp, is_within_rate, overshoots }
 import ./schedule { Segment }
-import ./setpoint { Setpoint, exact, from_half, round_down, value }
+import ./setpoint { Setpoint, exact, from_half, round_down, value, values_are_in_order }
 
 // The longest time between two steps. A step rewrites the setpoint even if it hasn't changed.
 const step_period = 1s
@@ -52,7 +52,36 @@ spec fn current_segment(plan: Plan) -> Segment? {
 }
 
 spec fn is_segment_over(plan: Plan) -> Bool {
-  current_segment(plan) is some(segment) and register_holds(segment.ramp.hold_setpoint())
+  current_segment(plan) is some(segment)
+    and last Firing.start_timing(timed) returned _
+    and timed.setpoint == segment.ramp.hold_setpoint()
+    and register_holds(timed.setpoint)
+    and (segment.hold <= 0s or has_clock_reached(timed.now.micros() + segment.hold.micros()))
+}
+
+spec fn has_clock_reached(micros: Int) -> Bool {
+  any Operator.now() returned now { now.micros() >= micros }
+}
+
+// Whether the clock has shown that the rate allows a change from a setpoint written by `since`.
+spec fn has_waited(ramp: Ramp, from: Setpoint, to: Setpoint, since: Int) -> Bool {
+  to == from or has_clock_reached(since + ramp.time_between(from, to).micros())
+}
+
+// When the setpoint would have begun, if there had been no pauses.
+spec fn Firing.kept_since(self) -> Int { @now.micros() - @kept_for.micros() }
+
+// Whether `firing` counts no time from before its setpoint was last timed. If this call hasn't
+// timed one, it's compared with `before`.
+spec fn is_timed_fairly(firing: Firing, before: Firing) -> Bool {
+  (firing.now == before.now or has_clock_reached(firing.now.micros()))
+    and firing.now >= before.now
+    and if last Firing.start_timing(timed) returned _ {
+      firing.setpoint == timed.setpoint
+        and firing.kept_since() >= timed.now.micros() >= before.now.micros()
+    } else {
+      firing.setpoint == before.setpoint and firing.kept_since() >= before.kept_since()
+    }
 }
 
 pub fn fire(plan: Plan) -> Outcome {
@@ -102,6 +131,17 @@ pub fn fire(plan: Plan) -> Outcome {
         and not overshoots(segment.ramp, setpoint))
   }
 
+  // No write but the first changes the register faster than its segment's rate, by the clock.
+  claim before Controller.write(register, word) {
+    register == :element
+      or Controller.write never called
+      or (setpoint_in(word) is some(to)
+        and current_segment(plan) is some(segment)
+        and last Firing.start_timing(timed) returned _
+        and register_holds(timed.setpoint)
+        and has_waited(segment.ramp, timed.setpoint, to, timed.now.micros()))
+  }
+
   var abort: Abort? = none
   run(plan) catch e {
     abort = match e {
@@ -140,6 +180,7 @@ fn run(plan: Plan) {
     invariant not has_gone_wrong()
     invariant firing.setpoint <= hottest
     invariant Firing.begin.calls.size == index and register_holds(firing.setpoint)
+    invariant has_clock_reached(firing.now.micros())
     invariant index == 0 or is_segment_over(plan)
 
     prove segment.ramp.hold_setpoint() <= hottest
@@ -156,6 +197,7 @@ fn run(plan: Plan) {
 // The first ramp begins at the kiln's own temperature, or at its hold if the kiln is warmer.
 fn start(first: Ramp, limits: Limits) -> Firing {
   proved require first.direction == :climb
+  claim if succeeds { has_clock_reached(result.now.micros()) }
   claim if succeeds {
     not overshoots(first, result.setpoint) and register_holds(result.setpoint)
   }
@@ -181,14 +223,18 @@ fn start(first: Ramp, limits: Limits) -> Firing {
 
 fn Firing.begin(edit self, segment: Segment) {
   claim @setpoint == old @setpoint
+  claim if succeeds {
+    Firing.start_timing returned _ and is_timed_fairly(self, old self)
+  }
+
+  claim if succeeds { @kept_for == 0s }
 
   log(:ramp(segment))
-  @read_clock()
-  @kept_for = 0s  // Time spent in a hold doesn't pay for this ramp's first step.
+  @start_timing()  // Time spent in a hold doesn't pay for this ramp's first step.
 }
 
 fn Firing.follow(edit self, segment: Segment) {
-  proved require not overshoots(segment.ramp, @setpoint)
+  proved require not overshoots(segment.ramp, @setpoint) and @kept_for == 0s
   claim if succeeds { not has_gone_wrong() }
   claim before Controller.write(register, word) {
     register == :setpoint
@@ -204,14 +250,34 @@ fn Firing.follow(edit self, segment: Segment) {
 
   claim if succeeds { @setpoint == segment.ramp.hold_setpoint() }
   claim if succeeds { writes_end_on(segment.ramp.hold_setpoint()) }
+  claim if succeeds { is_timed_fairly(self, old self) }
+  claim before Controller.write(_, word) {
+    setpoint_in(word) is some(to)
+      and if last Firing.start_timing(timed) returned _ {
+        register_holds(timed.setpoint)
+          and has_waited(segment.ramp, timed.setpoint, to, timed.now.micros())
+      } else {
+        writes_end_on(old @setpoint)
+          and has_waited(segment.ramp, old @setpoint, to, (old self).kept_since())
+      }
+  }
 
   @step_if_due()  // A run of very short segments would otherwise never make a step.
   while segment.ramp.next_step(@setpoint) is some(next) {
     invariant not has_gone_wrong()
     invariant @setpoint <= max(old @setpoint, segment.ramp.hold_setpoint())
-    invariant writes_end_on(@setpoint)
+    invariant writes_end_on(@setpoint) and is_timed_fairly(self, old self)
+    invariant Firing.start_timing never called or register_holds(@setpoint)
+
+    prove next.wait == segment.ramp.time_between(@setpoint, next.setpoint)
+    prove next.wait > 0s by {
+      values_are_in_order(@setpoint, next.setpoint)
+      values_are_in_order(next.setpoint, @setpoint)
+    }
 
     @keep(next.wait)
+    prove @now > old @now
+    prove has_clock_reached(@now.micros())
     @step(next.setpoint)
   }
 }
@@ -222,6 +288,11 @@ fn Firing.hold(edit self, segment: Segment) {
   claim before Controller.write(_, word) { setpoint_in(word) == segment.ramp.hold_setpoint() }
   claim @setpoint == old @setpoint
   claim if succeeds { writes_end_on(@setpoint) }
+  claim before Controller.write(_, _) { writes_end_on(old @setpoint) }
+  claim Firing.start_timing never called
+  claim if succeeds {
+    @kept_for >= segment.hold and is_timed_fairly(self, old self)
+  }
 
   log(:hold(segment))
   @keep(segment.hold)
@@ -231,13 +302,18 @@ fn Firing.hold(edit self, segment: Segment) {
 fn Firing.keep(edit self, time: Duration) {
   claim @setpoint == old @setpoint
   claim before Controller.write(_, word) { setpoint_in(word) == old @setpoint }
+  claim before Controller.write(_, _) { writes_end_on(old @setpoint) }
+  claim Firing.start_timing never called
   claim if succeeds { @kept_for >= time and not @is_paused }
+  claim if succeeds { is_timed_fairly(self, old self) }
+
   claim if succeeds { writes_end_on(@setpoint) }
   claim if succeeds { not has_gone_wrong() }
 
   loop {
     invariant not has_gone_wrong()
     invariant writes_end_on(@setpoint)
+    invariant is_timed_fairly(self, old self)
 
     @read_clock()
     until_step = @stepped_at + step_period - @now
@@ -270,6 +346,8 @@ fn Firing.obey(edit self, request: Request) {
 // Writes a setpoint, and reads back the thermocouple.
 fn Firing.step(edit self, setpoint: Setpoint) {
   claim if succeeds { @setpoint == setpoint and register_holds(setpoint) }
+  claim if succeeds { is_timed_fairly(self, old self) }
+  claim if setpoint == old @setpoint { Firing.start_timing never called }
   claim if succeeds { not has_gone_wrong() }
   claim if succeeds {
     any controller.read_temperature returned reading {
@@ -280,18 +358,27 @@ fn Firing.step(edit self, setpoint: Setpoint) {
   controller.write_setpoint(setpoint)
 
   // The clock is read after the write, so a slow write can't shorten the wait for the next change.
-  @read_clock()
-  @stepped_at = @now
-  if setpoint != @setpoint { @kept_for = 0s }
+  is_change = setpoint != @setpoint
   @setpoint = setpoint
+  if is_change { @start_timing() } else { @read_clock() }
+  @stepped_at = @now
 
   reading = controller.read_temperature()
   check_for_runaway(setpoint, reading, @limits)
   log(:step(setpoint, reading))
 }
 
+// The claims count a rate's wait and a hold from the clock reading that this takes.
+fn Firing.start_timing(edit self) {
+  claim any Operator.now() returned now { now <= @now }
+
+  @read_clock()
+  @kept_for = 0s
+}
+
+// A clock that slipped back during a pause would otherwise get that time counted afterward.
 fn Firing.read_clock(edit self) {
-  now = Operator.now()
+  now = max(Operator.now(), @now)
   if not @is_paused { @kept_for += now - @now }
   @now = now
 }
