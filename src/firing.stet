@@ -2,7 +2,7 @@
 must not panic
 
 import half { F16 }
-import ./controller { Controller, Fault, Reading }
+import ./controller { Controller, Fault, Output, Reading }
 import ./journal { Abort, Event, Journal }
 import ./limits { Limits }
 import ./operator { Operator, Request }
@@ -29,11 +29,22 @@ type Firing {
   // How long the setpoint has lasted, within the current ramp or hold, not counting pauses.
   kept_for: Duration = 0s,
 }
+  claim @stepped_at <= @now
 
-spec fn setpoint_in(word: u16) -> Setpoint? { from_half(F16.from_bits(word)) }
+spec fn setpoint_in(word: u16) -> Setpoint? {
+  opaque
+  from_half(F16.from_bits(word))
+}
+
+spec fn is_kiln_unsafe() -> Bool {
+  controller.read_temperature failed or check_for_runaway failed
+}
 
 spec fn has_gone_wrong() -> Bool {
-  controller.read_temperature failed or check_for_runaway failed
+  is_kiln_unsafe()
+    or Journal.record returned :failed
+    or Controller.write returned :failed
+    or Operator.wait returned :asked(:stop)
 }
 
 // Whether this is the last setpoint that was written, and the controller took it.
@@ -43,7 +54,15 @@ spec fn register_holds(setpoint: Setpoint) -> Bool {
 
 // The same, for a helper that may have nothing to write.
 spec fn writes_end_on(setpoint: Setpoint) -> Bool {
-  Controller.write(:setpoint) never called or register_holds(setpoint)
+  Controller.write never called or register_holds(setpoint)
+}
+
+// Whether a write only repeats this setpoint, while all is well.
+spec fn is_rewrite(register: Output, word: u16, setpoint: Setpoint) -> Bool {
+  register == :setpoint
+    and setpoint_in(word) == setpoint
+    and writes_end_on(setpoint)
+    and not has_gone_wrong()
 }
 
 // The segment that was begun last. The write before the element goes on belongs to the first.
@@ -94,9 +113,9 @@ pub fn fire(plan: Plan) -> Outcome {
   claim before Controller.write(_, _) { Journal.close never called }
   claim result.is_element_off == last Controller.write returned :done
 
-  // After a sensor fault or a runaway, element-off is all that's written, and nothing is logged or
-  // waited for until it has been.
-  claim if has_gone_wrong() { result.abort is not none }
+  // After a sensor fault, a runaway, a lost write or row, or a request to stop, element-off is all
+  // that's written, and nothing is logged or waited for until it has been.
+  claim if is_kiln_unsafe() { result.abort is not none }
   claim before Controller.write(register, word) {
     not has_gone_wrong() or (register == :element and word == 0)
   }
@@ -105,6 +124,15 @@ pub fn fire(plan: Plan) -> Outcome {
   claim before Operator.wait(_) { not has_gone_wrong() or Controller.write(:element, 0) called }
 
   claim before check_for_runaway(_, _, limits) { limits.runaway == plan.limits.runaway }
+
+  // Every setpoint is checked against a reading, and the element stays off until one has passed.
+  claim never uses controller.write_setpoint except [Firing.step]
+  claim before Controller.write(register, word) {
+    register == :setpoint or word == 0 or Firing.step returned _
+  }
+
+  // No wait leaves a hot kiln alone for more than a second.
+  claim before Operator.wait(time) { time <= 1s }
 
   // The kiln is never asked for more heat than it can stand.
   claim before Controller.write(register, word) {
@@ -141,6 +169,8 @@ pub fn fire(plan: Plan) -> Outcome {
         and register_holds(timed.setpoint)
         and has_waited(segment.ramp, timed.setpoint, to, timed.now.micros()))
   }
+
+  claim before Firing.step(firing, to) { to == firing.setpoint or not firing.is_paused }
 
   var abort: Abort? = none
   run(plan) catch e {
@@ -186,10 +216,14 @@ fn run(plan: Plan) {
     prove segment.ramp.hold_setpoint() <= hottest
     prove every lower: Setpoint {
       if lower <= hottest { value(lower) <= exact(plan.limits.max_temperature) }
+    } by {
+      values_are_in_order(hottest, lower)
     }
 
     firing.begin(segment)
+    prove register_holds(firing.setpoint)
     firing.follow(segment)
+    prove register_holds(firing.setpoint)
     if segment.hold > 0s { firing.hold(segment) }
   }
 }
@@ -204,8 +238,14 @@ fn start(first: Ramp, limits: Limits) -> Firing {
 
   claim if succeeds { not has_gone_wrong() }
   claim before Controller.write(register, word) {
-    register == :element
-      or (setpoint_in(word) is some(setpoint) and not overshoots(first, setpoint))
+    not has_gone_wrong()
+      and if register == :element {
+        Firing.step returned _
+      } else {
+        Controller.write never called
+          and setpoint_in(word) is some(setpoint)
+          and not overshoots(first, setpoint)
+      }
   }
 
   reading = controller.read_temperature()
@@ -237,7 +277,8 @@ fn Firing.follow(edit self, segment: Segment) {
   proved require not overshoots(segment.ramp, @setpoint) and @kept_for == 0s
   claim if succeeds { not has_gone_wrong() }
   claim before Controller.write(register, word) {
-    register == :setpoint
+    not has_gone_wrong()
+      and register == :setpoint
       and setpoint_in(word) is some(setpoint)
       and not overshoots(segment.ramp, setpoint)
       and setpoint <= max(old @setpoint, segment.ramp.hold_setpoint())
@@ -249,7 +290,8 @@ fn Firing.follow(edit self, segment: Segment) {
   }
 
   claim if succeeds { @setpoint == segment.ramp.hold_setpoint() }
-  claim if succeeds { writes_end_on(segment.ramp.hold_setpoint()) }
+  claim if succeeds { writes_end_on(@setpoint) }
+  claim if succeeds { @setpoint == old @setpoint or register_holds(@setpoint) }
   claim if succeeds { is_timed_fairly(self, old self) }
   claim before Controller.write(_, word) {
     setpoint_in(word) is some(to)
@@ -285,14 +327,10 @@ fn Firing.follow(edit self, segment: Segment) {
 fn Firing.hold(edit self, segment: Segment) {
   proved require @setpoint == segment.ramp.hold_setpoint()
   claim if succeeds { not has_gone_wrong() }
-  claim before Controller.write(_, word) { setpoint_in(word) == segment.ramp.hold_setpoint() }
-  claim @setpoint == old @setpoint
-  claim if succeeds { writes_end_on(@setpoint) }
-  claim before Controller.write(_, _) { writes_end_on(old @setpoint) }
-  claim Firing.start_timing never called
-  claim if succeeds {
-    @kept_for >= segment.hold and is_timed_fairly(self, old self)
-  }
+  claim before Controller.write(register, word) { is_rewrite(register, word, old @setpoint) }
+  claim @setpoint == old @setpoint and Firing.start_timing never called
+  claim if succeeds { @kept_for >= segment.hold }
+  claim if succeeds { writes_end_on(@setpoint) and is_timed_fairly(self, old self) }
 
   log(:hold(segment))
   @keep(segment.hold)
@@ -300,14 +338,10 @@ fn Firing.hold(edit self, segment: Segment) {
 
 // Stays at the setpoint, watching the kiln, until it has lasted for `time`.
 fn Firing.keep(edit self, time: Duration) {
-  claim @setpoint == old @setpoint
-  claim before Controller.write(_, word) { setpoint_in(word) == old @setpoint }
-  claim before Controller.write(_, _) { writes_end_on(old @setpoint) }
-  claim Firing.start_timing never called
+  claim @setpoint == old @setpoint and Firing.start_timing never called
+  claim before Controller.write(register, word) { is_rewrite(register, word, old @setpoint) }
   claim if succeeds { @kept_for >= time and not @is_paused }
-  claim if succeeds { is_timed_fairly(self, old self) }
-
-  claim if succeeds { writes_end_on(@setpoint) }
+  claim if succeeds { writes_end_on(@setpoint) and is_timed_fairly(self, old self) }
   claim if succeeds { not has_gone_wrong() }
 
   loop {
@@ -399,6 +433,8 @@ fn wait(time: Duration) -> Request? {
 }
 
 fn turn_off() -> Bool {
+  claim before Operator.wait(time) { time <= 200ms }
+
   for _ in 1..off_attempts {
     if controller.turn_off() { return true }
     wait_out(off_retry_delay)

@@ -170,6 +170,12 @@ test "the operator can stop a firing between steps"
   expect_safe_ending()
 }
 
+test "a wait that breaks counts as a request to stop" with Controller, Operator = kiln_at(1022.0) {
+  Operator.wait.answer_next(each(:timed_out, :canceled, :malformed))
+  expect fire_text(peak).abort == :stopped
+  expect_safe_ending()
+}
+
 test "a log that fails aborts the firing" with Controller, Operator = kiln_at(1022.0) {
   for _ in 0..each(0..6) { Journal.record.answer_next(:saved) }
   Journal.record.answer_next(:failed)
