@@ -20,6 +20,9 @@ import ./report
 import ./schedule
 import ./simulation { Breakdown, Cue, Simulation }
 
+// So the claims of `fire` cover every write that the program makes to a controller.
+claim never uses Controller.write except [firing.fire]
+
 // Runs ramp-and-hold firing schedules on a kiln controller.
 type Command =
   | check(schedule: cli.File, Check)  // check a schedule, and print its timetable
@@ -107,6 +110,9 @@ fn run_firing(checked: Plan, options: Fire) -> Outcome {
 
 // Reports all that went wrong. The exit code is that of the worst, which comes last.
 fn conclude(outcome: Outcome) -> u8 {
+  claim (result == 4) == not outcome.is_element_off
+  claim (result == 0) == (outcome.abort is none and outcome.is_element_off and outcome.is_log_saved)
+
   var exit_code: u8 = 0
   if not outcome.is_log_saved { exit_code = complain(2, "the log is incomplete") }
   if outcome.abort is some(abort) {

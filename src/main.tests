@@ -54,6 +54,13 @@ test "check says which file is wrong, and where" with scenarios {
   })
 }
 
+test "a wrong option is refused before anything is fired" with scenarios {
+  with_tool(() => {
+    expect run_command("fire brief --kiln studio --controller registers").exit_code == 2
+    expect registers() == idle
+  })
+}
+
 test "simulate shows the firing, and logs every step" with scenarios {
   shown = """
      0:00:00  setpoint 20.0, kiln 20.0
@@ -163,6 +170,30 @@ test "nothing is written for a refused schedule, or to a file that isn't a contr
 test "a kiln that doesn't heat is given up on" with scenarios {
   with_tool(() => {
     expect_abort(start_glaze(), 25m, "the kiln is at 20.0, too far from the setpoint of 60.0")
+  })
+}
+
+test "a fault in the controller's own registers ends the firing at its next step" with scenarios {
+  (at, word, reason) = each(
+    (2, u16(1), "the thermocouple is open"),
+    (2, 2, "the thermocouple is shorted"),
+    (2, 0x0100, "the controller reports an unknown fault"),
+    (4, 0x7E00, "the thermocouple's reading is impossible"),
+  )
+  is_paused = each(false, true)
+  with_tool(() => {
+    process = start_glaze()
+    if is_paused { process.signal(:usr1) }
+    wait(5s)
+
+    // This changes the file that the firing has open, where `write_file` might replace it.
+    main_host().edit_disk(disk => {
+      edit block = disk.files.get("registers") else panic("the scene has registers")
+      block[at] = word.le_bytes()[0]
+      block[at + 1] = word.le_bytes()[1]
+    })
+
+    expect_abort(process, 1.1s, reason)
   })
 }
 

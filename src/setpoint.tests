@@ -28,6 +28,16 @@ test "a temperature is rounded in the direction that's asked for" {
   }
 }
 
+// The claims about what's read and written all decode the register with `from_half`.
+test "every word decodes to its own half float, unless that's infinite or not a number" {
+  for bits in 0..=0xFFFF {
+    number = F16.from_bits(u16(bits))
+    is_finite = number.to_f32().abs() <= 65_504.0
+    expect from_half(number).map(setpoint => as_float(setpoint))
+      == if is_finite { some(number.to_f32()) } else { none }
+  }
+}
+
 test "infinities and NaNs aren't setpoints, and -0 is 0" {
   for bits in [0x7C00, 0xFC00, 0x7E00, 0xFFFF] {
     expect from_half(F16.from_bits(u16(bits))) is none
