@@ -57,6 +57,7 @@ spec fn is_rewrite(register: Output, word: u16, setpoint: Setpoint) -> Bool {
   register == :setpoint
     and setpoint_in(word) == setpoint
     and writes_end_on(setpoint)
+    and Firing.start_timing never called
     and not has_gone_wrong()
 }
 
