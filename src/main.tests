@@ -156,6 +156,26 @@ test "fire leaves the controller at the last hold, with its element off" with sc
   })
 }
 
+// The ramp takes 3 seconds, so the firing takes 153 by the machine's own clock.
+test "fire keeps real time, and shows a step each minute" with scenarios {
+  with_tool(() => {
+    write_file("soak", "climb 225/h to 20.2 hold 2m30s")
+    began = Clock.monotonic()
+    ran = run_command(fire_command("soak"))
+    expect ran.exit_code == 0 and (Clock.monotonic() - began).seconds() == 153
+    expect ran.stdout.lines().filter(line => line.contains("setpoint")).map(line => line[..8])
+      == [" 0:00:00", " 0:01:00", " 0:02:00"]
+  })
+}
+
+test "a mistyped controller isn't created" with scenarios {
+  with_tool(() => {
+    expect run_command("fire brief --kiln studio --controller lost --log out")
+      == complaint(2, "lost: no such file or folder")
+    expect read_file("lost") is none and read_file("out") is none
+  })
+}
+
 test "nothing is written for a refused schedule, or to a file that isn't a controller"
     with scenarios {
   with_tool(() => {
@@ -242,6 +262,18 @@ test "signals pause and resume a firing" with scenarios {
     process.signal(resume)
     wait(2s)
     expect setpoint_word() != paused_at
+  })
+}
+
+test "SIGUSR1 never resumes, and SIGUSR2 never pauses" with scenarios {
+  with_tool(() => {
+    process = start_glaze()
+    for signal in [SignalKind.usr2, :usr1, :usr1] {
+      process.signal(signal)
+      wait(1s)
+    }
+
+    expect read_file("out") is some(log) and (log.count("paused"), log.count("resumed")) == (1, 0)
   })
 }
 

@@ -14,6 +14,14 @@ test "a schedule is a list of ramps, each with an optional hold" {
   ]
 }
 
+type Seconds = Int where 0 <= it <= 1_000_000_000
+
+test "any ramp and hold read back as they're written" (ramp: Ramp, seconds: Seconds) {
+  move = "{ramp.direction.name} {lines.show(ramp.rate)}/h to {lines.show(ramp.target)}"
+  hold = "{seconds / 3600}h{seconds / 60 % 60}m{seconds % 60}s"
+  expect parse("{move} hold {hold}") == [Segment { line_number: 1, ramp, hold: seconds * 1s }]
+}
+
 test complaint {
   "\nhold 20m"                => `2: expected a line like "climb 100/h to 600 hold 20m"`
   "climb 100/h to 600 hold"   => `1: expected a line like "climb 100/h to 600 hold 20m"`

@@ -101,3 +101,7 @@ with Firing("stalled", "climb 1/h to 1022 hold 1h", stdout=full_pipe) as firing:
     firing.wait_for("element on")
     firing.put(STATUS, "<H", 1)
     firing.expect_end(3, "aborted: the thermocouple is open")
+
+    # No row should be over a second after the last. The rest is slack for a busy machine.
+    times = [float(row["seconds"]) for row in firing.rows()]
+    assert all(later - earlier < 3 for earlier, later in zip(times, times[1:])), times

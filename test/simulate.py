@@ -63,12 +63,12 @@ check_firing("glaze", [
     ("cool", "61", "800.2", 1),
 ])
 
-# A glass-fusing schedule, with as many segments as a real one.
+# A glass-fusing schedule, with as many segments as a real one, and a thick piece's long anneal.
 check_firing("fuse", [
     ("climb", "222", "538", 900),
     ("climb", "333", "663.3", 1800),
     ("climb", "333", "804.4", 600),
-    ("cool", "999", "482.2", 3600),
+    ("cool", "999", "482.2", 12 * 3600),
     ("cool", "55.5", "427", 0),
     ("climb", "100", "440", 300),
     ("cool", "111", "371.1", 120),
