@@ -14,6 +14,7 @@
 4. However a firing ends, the element is told to turn off before the log is closed.
 5. A sensor fault, or a temperature that runs away from the setpoint, ends the firing, even during a pause.
 6. A schedule that's beyond my kiln's limits is never fired.
+7. A firing that finishes has run every segment in order, and every hold for its full time.
 
 ## Other rules
 - A schedule begins with a climb, which starts at the kiln's own temperature. If the kiln is already past that hold, it starts at the hold, or aborts without heating if the gap is beyond the `runaway` margin.

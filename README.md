@@ -36,12 +36,24 @@ Its registers are 16-bit little-endian words in one file.
 
 ## What's proved
 
-- No setpoint that a ramp writes is past its hold temperature, and none in a firing is above the kiln's maximum.
-- A ramp's last step writes the same register value as its hold does: the closest one that doesn't overshoot.
-- A setpoint changes only once it has been kept for as long as the rate needs for that change. Measuring that time, and leaving pauses out of it, is only tested.
-- Whether a firing finishes or aborts, its last write is element-off, and the log is closed after that. It counts as off only if the controller took the command.
-- A step succeeds only if it got a reading with no fault that's within the runaway margin. After a fault or a runaway, nothing is written, logged or waited for before element-off. That a step comes every second, even in a pause, is only tested.
-- A schedule passes the check exactly when it's within the kiln's limits and each ramp can follow the one before. No other can be fired.
+These hold for every write of every firing, whatever the schedule, the readings, the clock and the operator do.
+
+- No setpoint is past the hold temperature of its segment, or above the kiln's maximum.
+- The segments run in order, and a firing only finishes after the last. Each ramp ends on the register value that its hold uses, the closest one that doesn't overshoot, and stays there for at least the hold's time.
+- After the first setpoint, each change waits until the clock has moved on by as long as the rate needs, counted from the change before or from the start of its ramp, whichever is later. None is made while the firing is paused. That a pause is left out of a ramp's or a hold's time, and that neither runs long, is only tested.
+- Whether a firing finishes or aborts, its last write is element-off, and the log is closed after that. It counts as off only if the controller took the command. No wait between attempts is over 200 ms. That there are five, and that they're no closer, is only tested.
+- Each setpoint is written by a step, and the element isn't turned on until one has succeeded. A step succeeds only if it got a status of 0, and a finite reading within the runaway margin. Refusing a reading below -60 is only tested.
+- After a sensor fault, a runaway, a write that the controller or the log doesn't take, or a request to stop, nothing is written, logged or waited for before element-off.
+- The firing never asks to wait for more than a second. That a step comes every second, even in a pause, is only tested.
 - The program doesn't panic during a firing.
 
-The proofs work out a half float's value from its bits, and a test compares that with the library's for every finite half float. These are only tested too: reading the two files, running each segment in turn for its full hold, the register offsets, the signals, the log's contents and the simulator. It has never run a real kiln.
+Around the firing:
+
+- A schedule passes the check exactly when it's within the kiln's limits and each ramp can follow the one before. No other can be fired, and only a firing sends the controller commands.
+- A register's word only comes from a read of its two bytes that succeeded, and a command only counts as taken if its write succeeded.
+- A row only counts as logged if its write succeeded, whether or not it's shown, and the log only counts as saved at its close if the sync succeeded.
+- A firing's outcome gives the exit code 4 exactly when the element may be on, and 0 exactly when it finished, with the element off and the log saved. Noticing that a lost last row or a failed close leaves the log incomplete is only tested.
+
+The proofs stop at the clock, the files and the half float. They take the clock's readings as true. They decode a half float from its bits, and tests compare that with the library for every word. They would also hold of a program that aborted every firing, or never turned the element on, so it's the tests that show a good firing runs to its end, with schedules of up to eight segments checked step by step.
+
+These are only tested too: reading the two files, the register offsets, the real clock, the signals, the log's contents, the progress lines and the simulator. It has never run a real kiln.
