@@ -268,12 +268,12 @@ test "signals pause and resume a firing" with scenarios {
 test "SIGUSR1 never resumes, and SIGUSR2 never pauses" with scenarios {
   with_tool(() => {
     process = start_glaze()
-    for signal in [SignalKind.usr2, :usr1, :usr1] {
+    for (signal, pauses) in [(SignalKind.usr2, 0), (:usr1, 1), (:usr1, 1)] {
       process.signal(signal)
       wait(1s)
+      expect read_file("out") is some(log)
+        and (log.count("paused"), log.count("resumed")) == (pauses, 0)
     }
-
-    expect read_file("out") is some(log) and (log.count("paused"), log.count("resumed")) == (1, 0)
   })
 }
 
