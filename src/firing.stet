@@ -56,7 +56,7 @@ pub fn fire(plan: Plan) -> Outcome {
   claim before check_for_runaway(_, _, limits) { limits.runaway == plan.limits.runaway }
 
   // Every setpoint is checked against a reading, and the element stays off until one has passed.
-  claim never uses controller.write_setpoint except [Firing.step]
+  claim never uses Controller.write except [Firing.step, controller.turn_on, controller.turn_off]
   claim before Controller.write(register, word) {
     register == :setpoint or word == 0 or Firing.step returned _
   }
