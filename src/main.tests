@@ -1,8 +1,8 @@
 // These tests run the real main on a simulated machine.
 import unix { SignalKind }
 import server/scenarios {
-  CommandResult, HostProcess, main_host, read_file, read_file_bytes, run_command, start_command,
-  wait, write_file,
+  CommandResult, HostProcess, main_host, read_file, read_file_bytes, remove_file, run_command,
+  start_command, wait, write_file,
 }
 
 const studio: Str = embed "../examples/studio.kiln"
@@ -214,6 +214,18 @@ test "a fault in the controller's own registers ends the firing at its next step
     })
 
     expect_abort(process, 1.1s, reason)
+  })
+}
+
+// The new file is what a controller would show if its driver had restarted, with the kiln still on.
+test "a controller that's replaced during a firing isn't reported as turned off" with scenarios {
+  with_tool(() => {
+    process = start_glaze()
+    running = registers()
+    remove_file("registers")
+    write_file("registers", running)
+    expect process.wait_for_exit(2s) == 4
+    expect process.stderr().ends_with("THE ELEMENT MAY STILL BE ON. Cut the kiln's power.\n")
   })
 }
 
