@@ -46,3 +46,57 @@ test "a file that's too short, or has another signature, isn't a controller" {
   expect open_device(block[..each(0..10)]) fails NotAController {}
   expect open_device(concat([each("KX", "XC", "kc"), block[2..]])) fails NotAController {}
 }
+
+// What can become of a controller's file while a firing has it open.
+type Length = Int where 0 <= it < 10
+type Mishap = removed | moved | replaced | cut_to(Length) | overwritten
+
+fn suffer(mishap: Mishap) {
+  if not io.exists("registers") { return }
+  match mishap {
+    :removed => io.remove("registers")
+    :moved => io.rename("registers", "elsewhere")
+    :replaced => io.save("registers", concat(["KC", "a second"]))
+    :cut_to(length) => io.open_to_write("registers").resize(length)
+    :overwritten => io.open_to_write("registers").write_at(0, "other text")
+  }
+}
+
+// The word that anyone who opened the controller now would find.
+fn current_word(at: Int) -> u16? {
+  contents = try Fs.files.get("registers")
+  if contents.starts_with("KC") { contents.le16(at) } else { none }
+}
+
+type Access = status | thermocouple | setpoint(u16) | element(u16) | mishap(Mishap)
+
+test "whatever becomes of the file, a read or a write that succeeds is true of the controller" (
+  accesses: List<Access>,
+) {
+  var is_intact = true
+  with Controller = open_device() {
+    for access in accesses {
+      (at, word) = match access {
+        :status => (2, word_read(:status))
+        :thermocouple => (4, word_read(:thermocouple))
+        :setpoint(given) => (6, word_written(:setpoint, given))
+        :element(given) => (8, word_written(:element, given))
+        :mishap(mishap) => {
+          suffer(mishap)
+          is_intact = false
+          continue
+        }
+      }
+
+      if is_intact or word is not none { expect word == current_word(at) }
+    }
+  }
+}
+
+fn word_read(register: Input) -> u16? {
+  if Controller.read(register) is :word(word) { word } else { none }
+}
+
+fn word_written(register: Output, word: u16) -> u16? {
+  if Controller.write(register, word) is :done { word } else { none }
+}
