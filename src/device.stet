@@ -2,7 +2,7 @@
 import io
 import ./controller { Controller, Input, Output }
 
-pub type Device { file: io.File }
+pub type Device { path: Path, file: io.File }
 
 // The file doesn't begin with the controller's signature.
 pub data NotAController {}
@@ -25,9 +25,22 @@ table output_offset(register: Output) -> Size {
 pub fn Device.open(path: Path) -> Device {
   file = io.open_to_write(path, create: false)
   file.lock(wait: 0s)
-  block = file.read_exact(0, block_size) else fail NotAController {}
-  if not block.starts_with(signature) { fail NotAController {} }
-  Device { file }
+  if not has_registers(file) { fail NotAController {} }
+  Device { path, file }
+}
+
+fn has_registers(file: io.File) -> Bool {
+  file.read_exact(0, block_size) is some(block) and block.starts_with(signature)
+}
+
+// An open file can still be read and written after it's been removed, replaced or wiped.
+fn Device.is_connected(self) -> Bool {
+  {
+    named = io.stat(@path) else return false
+    named.is_same_file(@file.stat()) and has_registers(@file)
+  } catch _ {
+    false
+  }
 }
 
 pub Device is Controller {
@@ -39,17 +52,20 @@ pub Device is Controller {
       }
     }
 
+    claim if result is :word(_) { Device.is_connected returned true }
+
     bytes = @file.read_exact(input_offset(register), 2) catch _ { return :failed }
-    if bytes?.le16(0) is some(word) { :word(word) } else { :failed }
+    if bytes?.le16(0) is some(word) and @is_connected() { :word(word) } else { :failed }
   }
 
   fn write(self, register: Output, word: u16) -> Controller.write {
-    claim (result is :done) == io.File.write_at returned _
+    claim (result is :done) == (io.File.write_at returned _ and Device.is_connected returned true)
     claim before io.File.write_at(_, at, bytes) {
       at == output_offset(register) and bytes.size == 2 and bytes.le16(0) == word
     }
 
+    // The write comes first, so that element-off still reaches a controller that was only renamed.
     @file.write_at(output_offset(register), word.le_bytes()) catch _ { return :failed }
-    :done
+    if @is_connected() { :done } else { :failed }
   }
 }

@@ -47,6 +47,15 @@ test "a file that's too short, or has another signature, isn't a controller" {
   expect open_device(concat([each("KX", "XC", "kc"), block[2..]])) fails NotAController {}
 }
 
+test "element-off is still sent to a controller that was renamed, but isn't counted on" {
+  with Controller = open_device() {
+    io.rename("registers", "elsewhere")
+    expect Controller.write(:element, 0) == :failed
+  }
+
+  expect io.read("elsewhere").le16(8) == 0
+}
+
 // What can become of a controller's file while a firing has it open.
 type Length = Int where 0 <= it < 10
 type Mishap = removed | moved | replaced | cut_to(Length) | overwritten
