@@ -5,6 +5,7 @@ import os
 import signal
 import struct
 import subprocess
+import sys
 import time
 
 STATUS, THERMOCOUPLE, SETPOINT, ELEMENT = 2, 4, 6, 8
@@ -77,7 +78,8 @@ with Firing("paused", "climb 3600/h to 1060") as firing:
     firing.expect_end(3, "aborted: stopped by the operator")
 
 # Nobody presses a key for these, but each would otherwise end the program with the element on.
-for name in ["SIGALRM", "SIGVTALRM", "SIGPROF", "SIGXCPU", "SIGIO"]:
+linux_only = ["SIGPWR", "SIGRTMIN", "SIGRTMAX"] if sys.platform == "linux" else []
+for name in ["SIGALRM", "SIGVTALRM", "SIGPROF", "SIGXCPU", "SIGIO"] + linux_only:
     with Firing(name, "climb 1/h to 1022 hold 1h") as firing:
         firing.wait_for("element on")
         firing.process.send_signal(getattr(signal, name))
