@@ -261,6 +261,29 @@ test "a signal to stop turns the element off" with scenarios {
   })
 }
 
+test "no signal that can be caught leaves the element on with nothing watching it" with scenarios {
+  signal = each(SignalKind.all.filter(kind => kind.can_be_received))
+  with_tool(() => {
+    process = start_glaze()
+    process.signal(signal)
+    wait(1s)
+    logged = read_file("out")
+    wait(2s)
+    expect element_word() == 0 or read_file("out") != logged
+  })
+}
+
+// A terminal sends these when it's resized, and a shell at `fg`.
+test "a signal that's harmless doesn't spoil a firing" with scenarios {
+  signal = each(SignalKind.winch, :cont, :chld)
+  with_tool(() => {
+    process = start_command(fire_command("brief"))
+    wait(1s)
+    process.signal(signal)
+    expect process.wait_for_exit(1m) == 0
+  })
+}
+
 test "signals pause and resume a firing" with scenarios {
   (pause, resume) = each((SignalKind.tstp, SignalKind.tstp), (:usr1, :usr2))
   with_tool(() => {
