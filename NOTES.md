@@ -3,7 +3,7 @@
 ## Open questions
 - **What does "no step faster than the rate" mean when the register moves in whole degrees?** It's read strictly: each change waits until the rate has paid for all of it, counted from the change before. So a late step is never caught up, and a ramp can take a little longer than planned.
 - **What should a hold be when the register can't store its temperature?** It's rounded toward where the ramp came from. `climb … to 1,220.7` holds at 1,220, and `cool … to 1,100.2` holds at 1,101.
-- **Should the controller have a watchdog?** The spec gives it none. So if the tool is killed outright, its computer sleeps or dies, or a write to the log hangs, the kiln stays at its last setpoint with the element on, and nothing watches it. So it does after a signal that the tool doesn't catch: SIGSTOP, SIGTTOU, SIGABRT, SIGPWR or a real-time one.
+- **Should the controller have a watchdog?** The spec gives it none. So if the tool is killed outright, its computer sleeps or dies, or a write to the log hangs, the kiln stays at its last setpoint with the element on, and nothing watches it. So it does after a signal that the tool can't catch, such as SIGSTOP, SIGTTOU or SIGABRT.
 - **Should one bad reading abort?** It does, with no grace period. That includes a kiln that cools more slowly than its schedule, once it's beyond the `runaway` margin.
 - **Does resuming cover a restart of the tool?** No. A pause lasts within one run, and a new run begins at the first line.
 
@@ -24,7 +24,7 @@
 - All four of a kiln's limits are required. `max_temperature` limits the setpoint, so the kiln itself may be up to `runaway` above it before an abort.
 - A sensor fault is any status but 0, a register that can't be read, or a reading that's infinite, not a number or below -60. A reading that's stuck is only noticed once the setpoint has moved away from it, so never during a hold.
 - A pause keeps the setpoint and the heat, and stops the schedule's clock.
-- SIGTERM, SIGHUP, SIGQUIT, SIGALRM, SIGVTALRM, SIGPROF, SIGXCPU and SIGIO abort, as Ctrl-C does. So does a write that the controller or the log doesn't take.
+- SIGTERM, SIGHUP, SIGPWR and every other signal that would end the tool, and can be caught, abort as Ctrl-C does. So does a write that the controller or the log doesn't take.
 - Element-off is tried five times, 200 ms apart, whatever signals arrive meanwhile. If none is taken, the log says so before it's closed.
 - A log never replaces an existing file. A controller that another run is firing is refused, and so is a file without the signature.
 - If the controller's file is removed, renamed or replaced during a firing, or loses its signature, the firing aborts. Element-off is still sent to the file that was opened, but doesn't count as taken.

@@ -1,24 +1,17 @@
 // The real clock, and an operator who speaks by signals.
 import sockets
-import unix { SignalKind }
+import unix { OperatingSystem, SignalKind }
 import ./operator { Operator, Request }
 
-// Left alone, each of these would end or suspend the program with the element on. SIGPWR and the
-// real-time signals would too, but only Linux has them.
-pub const signals: [SignalKind] = [
-  :int,
-  :term,
-  :hup,
-  :quit,
-  :tstp,
-  :usr1,
-  :usr2,
-  :alrm,
-  :vtalrm,
-  :prof,
-  :xcpu,
-  :io,
-]
+// Every signal that can be caught, and would otherwise end or suspend the program with the element
+// on.
+pub fn signals(system: OperatingSystem) -> List<SignalKind> {
+  SignalKind.all.filter(signal => {
+    is_harmless = signal is :winch | :chld | :cont
+    is_linux_only = signal == :pwr or signal.number >= SignalKind.rt0.number
+    signal.can_be_received and not is_harmless and (system == :linux or not is_linux_only)
+  })
+}
 
 table request_for(signal: SignalKind) -> Request {
   :tstp => :toggle_pause

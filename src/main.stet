@@ -5,6 +5,7 @@ import cli
 import io
 import sockets
 import system
+import unix { Process }
 import ./controller { Controller }
 import ./device { Device, NotAController }
 import ./firing { Outcome }
@@ -95,7 +96,7 @@ fn run_simulation(checked: Plan, options: Simulate) -> Outcome {
 }
 
 fn run_firing(checked: Plan, options: Fire) -> Outcome {
-  sockets.receive_signals(live.signals, queue => {
+  sockets.receive_signals(live.signals(Process.system()), queue => {
     // A panic in the device, the log or the progress lines would leave the element on.
     claim never panics
 
