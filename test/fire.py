@@ -1,7 +1,9 @@
 #!/usr/bin/env python3
 """Plays the controller for the built program, $PROGRAM, with a real clock, pipes and signals."""
+import contextlib
 import csv
 import os
+import pty
 import signal
 import struct
 import subprocess
@@ -90,14 +92,22 @@ with Firing("runaway", "climb 1/h to 1022 hold 1h") as firing:
     firing.put(THERMOCOUPLE, "<e", 1063)
     firing.expect_end(3, "aborted: the kiln is at 1063.0, too far from the setpoint of 1022.0")
 
+
+def fill(output, most=1 << 30):
+    """Writes to `output` until it's full or has taken `most` bytes, and returns how many it took."""
+    taken = 0
+    os.set_blocking(output, False)
+    with contextlib.suppress(BlockingIOError):
+        while taken < most:
+            taken += os.write(output, b"x" * 32)
+            time.sleep(0.0002)  # A terminal moves what it's given along in the background.
+    os.set_blocking(output, True)
+    return taken
+
+
 # A full pipe that nobody reads, like a terminal after Ctrl-S, mustn't keep the element on.
 _, full_pipe = os.pipe()
-os.set_blocking(full_pipe, False)
-try:
-    while True:
-        os.write(full_pipe, b"x")
-except BlockingIOError:
-    os.set_blocking(full_pipe, True)
+fill(full_pipe)
 
 with Firing("stalled", "climb 1/h to 1022 hold 1h", stdout=full_pipe) as firing:
     firing.wait_for("element on")
@@ -107,3 +117,10 @@ with Firing("stalled", "climb 1/h to 1022 hold 1h", stdout=full_pipe) as firing:
     # No row should be over a second after the last. The rest is slack for a busy machine.
     times = [float(row["seconds"]) for row in firing.rows()]
     assert all(later - earlier < 3 for earlier, later in zip(times, times[1:])), times
+
+# A terminal at the end of a dead connection fills up too, and unlike a pipe it takes half a line.
+room = fill(pty.openpty()[1])
+_, terminal = pty.openpty()
+fill(terminal, room - 600)
+with Firing("torn", "climb 1/h to 1022 hold 1ms\n" * 20, stdout=terminal) as firing:
+    firing.expect_end(0, "finished")
