@@ -28,4 +28,4 @@
 - Element-off is tried five times, 200 ms apart, whatever signals arrive meanwhile. If none is taken, the log says so before it's closed.
 - A log never replaces an existing file. A controller that another run is firing is refused, and so is a file without the signature.
 - If the controller's file is removed, renamed or replaced during a firing, or loses its signature, the firing aborts. Element-off is still sent to the file that was opened, but doesn't count as taken.
-- Progress lines are dropped if standard output is closed, or in `fire` if it stalls, and the firing goes on.
+- Progress lines are dropped or cut short if standard output is closed, or in `fire` if it stalls. The firing goes on, and its exit code is the same.

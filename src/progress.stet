@@ -1,6 +1,7 @@
 // Shows a firing on standard output, while passing all of it on to the log.
 import io
 import tasks
+import unix { Terminal }
 import ./journal { Event, Journal }
 import ./report
 
@@ -27,9 +28,19 @@ pub Progress is Journal {
 
     // The log has everything, so a closed or stalled terminal is no reason to spoil a firing.
     line = "{report.clock(time).pad_start(8)}  {report.describe(event)}\n"
-    tasks.limit_waits(@patience, () => io.write_stdout(line)) catch _ {}
+    tasks.limit_waits(@patience, () => show(line)) catch _ {}
     answer
   }
 
   forward close
+}
+
+// Unlike a pipe, a terminal can stall partway through a write. That would outlast the time limit by
+// 2 seconds, and count as lost output, which makes the exit code 101. So it gets a byte at a time.
+fn show(line: Str) {
+  if Terminal.is_terminal(:output) {
+    for byte in line.bytes { io.write_stdout([byte]) }
+  } else {
+    io.write_stdout(line)
+  }
 }

@@ -36,6 +36,7 @@ test "wherever the screen stalls, no line waits beyond its patience and no write
       Journal = SavingLog {},
       Journal = Progress { period: 1m, patience: 100ms } {
     for (time, event) in [(1s, Event.paused), (2s, Event.resumed)] {
+      Terminal.is_terminal.answer_next(true)
       began = Clock.monotonic()
       expect Journal.record(time, event) == :saved
       expect Clock.monotonic() - began <= 100ms
