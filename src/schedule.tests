@@ -14,6 +14,12 @@ test "a schedule is a list of ramps, each with an optional hold" {
   ]
 }
 
+// Some editors write a CR alone, and some write U+2028 for Shift-Return.
+test "a comment doesn't swallow the segment on the next line" {
+  ending = each("\r", "\u{2028}")
+  expect parse("climb 333/h to 804 # fuse{ending}cool 55/h to 427 # anneal{ending}").size == 2
+}
+
 type Seconds = Int where 0 <= it <= 1_000_000_000
 
 test "any ramp and hold read back as they're written" (ramp: Ramp, seconds: Seconds) {
