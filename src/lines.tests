@@ -25,3 +25,32 @@ test "comments and blank lines are skipped, but still counted" {
   expect split("\u{FEFF}# a title\r\n\r\n  a\tb # why\r\nc")
     == [Line { number: 3, words: ["a", "b"] }, Line { number: 4, words: ["c"] }]
 }
+
+// These are the line breaks that Unicode calls mandatory.
+table Ending          | characters: Str {
+  line_feed           | "\n"
+  carriage_return     | "\r"
+  both                | "\r\n"
+  vertical_tab        | "\u{B}"
+  form_feed           | "\u{C}"
+  next_line           | "\u{85}"
+  line_separator      | "\u{2028}"
+  paragraph_separator | "\u{2029}"
+}
+
+data Written { has_words: Bool, has_comment: Bool, ending: Ending }
+
+test "every line's words are found under its own number, however the lines end" (
+  written: List<Written>,
+) {
+  var text = "", expected = List<Line>()
+  for index, line in written {
+    number = index + 1
+    text += if line.has_words { "line {number}" } else { " " }
+    if line.has_comment { text += "# 600 °C" }
+    text += line.ending.characters
+    if line.has_words { expected.push(Line { number, words: ["line", "{number}"] }) }
+  }
+
+  expect split(text) == expected
+}
