@@ -19,7 +19,7 @@
 ## Other rules
 - A schedule begins with a climb, which starts at the kiln's own temperature. If the kiln is already past that hold, it starts at the hold, or aborts without heating if the gap is beyond the `runaway` margin.
 - A climb can't go down, and a cool can't go up. A ramp is also refused if the hold before it was rounded past its target, as with a climb to 1,220.7 and then a cool to 1,220.3.
-- A number is from 0 to 65,504, with at most one decimal place, and commas only between thousands. A rate is above 0. `#` starts a comment.
+- A number is from 0 to 65,504, with at most one decimal place, and commas only between thousands. A rate is above 0. `#` starts a comment, which ends at any kind of line break, even a lone CR.
 - A hold is optional, and is written like `90s`, `20m` or `1h30m`. Its time starts when the setpoint arrives, and not when the kiln does. Times stop counting at about 36,000 years.
 - All four of a kiln's limits are required. `max_temperature` limits the setpoint, so the kiln itself may be up to `runaway` above it before an abort.
 - A sensor fault is any status but 0, a register that can't be read, or a reading that's infinite, not a number or below -60. A reading that's stuck is only noticed once the setpoint has moved away from it, so never during a hold.

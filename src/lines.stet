@@ -6,10 +6,16 @@ pub data Line { number: Int, words: List<Text> }
 // Something that's wrong with one of those files. It has no line if it's about the whole file.
 pub data Mistake { line_number: Int?, message: Text }
 
+// An editor may show any of these as the end of a line. CR LF comes first, so that it counts once.
+const line_breaks: [Str] = ["\r\n", "\r", "\u{B}", "\u{C}", "\u{85}", "\u{2028}", "\u{2029}"]
+
 // Returns the lines that have words. A comment runs from # to the end of its line.
 pub fn split(text: Str) -> List<Line> {
+  var plain: Text = text.trim_prefix("\u{FEFF}")
+  for line_break in line_breaks { plain = plain.replace(line_break, "\n") }
+
   var lines = List<Line>()
-  for index, line in text.trim_prefix("\u{FEFF}").lines() {
+  for index, line in plain.lines() {
     words: List<Text> = line.cut('#').0.words().map(word => copy word)
     if not words.is_empty() { lines.push(Line { number: index + 1, words }) }
   }
