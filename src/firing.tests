@@ -170,6 +170,13 @@ test "the operator can stop a firing between steps"
   expect_safe_ending()
 }
 
+test "the operator can stop a run of segments that take no time"
+    with Controller, Operator = kiln_at(600.0, [ask(0s, :stop)]) {
+  expect fire_text("climb 1/h to 600\n".repeat(50)).abort == :stopped
+  expect timeline().size == 1
+  expect_safe_ending()
+}
+
 test "a wait that breaks counts as a request to stop" with Controller, Operator = kiln_at(1022.0) {
   Operator.wait.answer_next(each(:timed_out, :canceled, :malformed))
   expect fire_text(peak).abort == :stopped
