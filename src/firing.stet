@@ -64,6 +64,10 @@ pub fn fire(plan: Plan) -> Outcome {
   // No wait leaves a hot kiln alone for more than a second.
   claim before Operator.wait(time) { time <= 1s }
 
+  // No segment goes by without the operator being asked, however short it is.
+  claim before Firing.begin(_, _) { has_asked_in_every_segment() }
+  claim if result.abort is none { has_asked_in_every_segment() }
+
   // The kiln is never asked for more heat than it can stand.
   claim before Controller.write(register, word) {
     register == :element
@@ -125,7 +129,7 @@ pub fn fire(plan: Plan) -> Outcome {
 
 fn run(plan: Plan) {
   claim Journal.close never called
-  claim if succeeds { not has_gone_wrong() }
+  claim if succeeds { not has_gone_wrong() and has_asked_in_every_segment() }
   claim if succeeds {
     Firing.begin.calls.size == plan.segments.size and is_segment_over(plan)
   }
@@ -137,7 +141,7 @@ fn run(plan: Plan) {
       not overshoots(next.ramp, firing.setpoint)
     }
 
-    invariant not has_gone_wrong()
+    invariant not has_gone_wrong() and has_asked_in_every_segment()
     invariant firing.setpoint <= hottest
     invariant Firing.begin.calls.size == index and register_holds(firing.setpoint)
     invariant has_clock_reached(firing.now.micros())
@@ -206,7 +210,7 @@ fn Firing.begin(edit self, segment: Segment) {
 
 fn Firing.follow(edit self, segment: Segment) {
   proved require not overshoots(segment.ramp, @setpoint) and @kept_for == 0s
-  claim if succeeds { not has_gone_wrong() }
+  claim if succeeds { not has_gone_wrong() and Operator.wait called }
   claim before Controller.write(register, word) {
     not has_gone_wrong()
       and register == :setpoint

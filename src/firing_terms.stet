@@ -36,6 +36,10 @@ spec fn is_segment_over(plan: Plan) -> Bool {
     and (segment.hold <= 0s or has_clock_reached(timed.now.micros() + segment.hold.micros()))
 }
 
+spec fn has_asked_in_every_segment() -> Bool {
+  after Firing.begin(_, _) returned _ { Operator.wait called }
+}
+
 spec fn has_clock_reached(micros: Int) -> Bool {
   any Operator.now() returned now { now.micros() >= micros }
 }
