@@ -239,7 +239,9 @@ fn Firing.follow(edit self, segment: Segment) {
       }
   }
 
-  @step_if_due()  // A run of very short segments would otherwise never make a step.
+  // A run of very short segments would otherwise never hear the operator, or make a step.
+  @keep(0s)
+  @step_if_due()
   while segment.ramp.next_step(@setpoint) is some(next) {
     invariant not has_gone_wrong()
     invariant @setpoint <= max(old @setpoint, segment.ramp.hold_setpoint())
