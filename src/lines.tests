@@ -11,6 +11,7 @@ test parse_degrees {
   "1.220"   => none
   "1.200"   => none
   "600."    => none
+  "600.,"   => none
   "-5"      => none
   "1e3"     => none
   "1.0e3"   => none
