@@ -22,6 +22,16 @@ test "a number reads back as it's shown" (degrees: Degrees) {
   expect parse_degrees(show(degrees)) == degrees
 }
 
+test "a comma is only accepted where a number is shown with one" (degrees: Degrees) {
+  whole = "{degrees.units / 10}"
+  number = each(whole, "{whole}.", "{whole}.{degrees.units % 10}")
+  at = each(0..=number.size)
+  word = "{number[..at]},{number[at..]}"
+  if parse_degrees(word) is some(parsed) {
+    expect word == show(parsed) or word == "{show(parsed)}.0"
+  }
+}
+
 test "comments and blank lines are skipped, but still counted" {
   expect split("\u{FEFF}# a title\r\n\r\n  a\tb # why\r\nc")
     == [Line { number: 3, words: ["a", "b"] }, Line { number: 4, words: ["c"] }]
