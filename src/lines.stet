@@ -37,7 +37,7 @@ fn parse_degrees(word: Str) -> Degrees? {
   units = try whole.replace(",", "").parse_digits(10)
   if whole.contains(",") and whole != units.with_commas() { return none }
   if fraction is some(digit) and digit.size != 1 { return none }
-  Degrees.of(try Tenths.read(word.replace(",", "")))
+  Degrees.of(try Tenths.read("{units}.{fraction else "0"}"))
 }
 
 // Writes a number as a person would, such as 1,220 or 600.5.
