@@ -20,7 +20,7 @@ Runs ramp-and-hold firing schedules on an invented kiln controller whose setpoin
     printf 'KC\0\0\0\115\0\0\0\0' > /tmp/registers
     out/kiln fire examples/glaze.schedule --kiln examples/studio.kiln --controller /tmp/registers --log fire.log
 
-It exits with 0 if all went well, 1 if the schedule or the limits are refused, 2 for a wrong option or trouble with a file, 3 after an abort, and **4 if the element may still be on**.
+It exits with 0 if all went well, 1 if the schedule or the limits are refused, 2 for a wrong option or trouble with a file, 3 after an abort, and **4 if the controller didn't take element-off, so the element may still be on**. The tool can't see the relay. If a firing aborts because the kiln is too hot, check that it's cooling, even though the log says "element off".
 
 ## The controller
 
@@ -40,17 +40,18 @@ These hold for every write of every firing, whatever the schedule, the readings,
 
 - No setpoint is past the hold temperature of its segment, or above the kiln's maximum.
 - The segments run in order, and a firing only finishes after the last. Each ramp ends on the register value that its hold uses, the closest one that doesn't overshoot, and stays there for at least the hold's time.
-- After the first setpoint, each change waits until the clock has moved on by as long as the rate needs, counted from the change before or from the start of its ramp, whichever is later. None is made while the firing is paused. That a pause is left out of a ramp's or a hold's time, and that neither runs long, is only tested.
+- After the first setpoint, each change waits until the clock has moved on by as long as the rate needs, counted from the change before or from the start of its ramp, whichever is later. That the first setpoint is the kiln's own temperature, and that no ramp or hold runs long, is only tested.
+- No change is made while the firing counts itself as paused. That a request pauses or resumes it, and that a pause is left out of a ramp's or a hold's time, is only tested.
 - Whether a firing finishes or aborts, its last write is element-off, and the log is closed after that. It counts as off only if the controller took the command. No wait between attempts is over 200 ms. That there are five, and that they're no closer, is only tested.
 - Each setpoint is written by a step, and the element isn't turned on until one has succeeded. A step succeeds only if it got a status of 0, and a finite reading within the runaway margin. Refusing a reading below -60 is only tested.
-- After a sensor fault, a runaway, a write that the controller or the log doesn't take, or a request to stop, nothing is written, logged or waited for before element-off.
-- The firing never asks to wait for more than a second. That a step comes every second, even in a pause, is only tested.
+- After a sensor fault, a runaway, a write that the controller or the log doesn't take, or a request to stop that the firing has heard, nothing is written, logged or waited for before element-off.
+- The firing listens for the operator in every segment, and never asks to wait for more than a second. That a step comes every second, even in a pause, is only tested, and isn't so while a write to the log or the controller hangs.
 - The program doesn't panic during a firing.
 
 Around the firing:
 
 - A schedule passes the check exactly when it's within the kiln's limits and each ramp can follow the one before. No other can be fired, and only a firing sends the controller commands.
-- A register's word only comes from a read of its two bytes that succeeded, and a command only counts as taken if its write succeeded.
+- A register's word only comes from a read of its two bytes that succeeded, and a command only counts as taken if its write succeeded. Each is followed by a check that the file is still the controller. That the check notices one that's been removed, replaced or wiped is only tested.
 - A row only counts as logged if its write succeeded, whether or not it's shown, and the log only counts as saved at its close if the sync succeeded.
 - A firing's outcome gives the exit code 4 exactly when the element may be on, and 0 exactly when it finished, with the element off and the log saved. Noticing that a lost last row or a failed close leaves the log incomplete is only tested.
 
