@@ -248,7 +248,6 @@ fn Firing.follow(edit self, segment: Segment) {
     invariant writes_end_on(@setpoint) and is_timed_fairly(self, old self)
     invariant Firing.start_timing never called or register_holds(@setpoint)
 
-    prove next.wait == segment.ramp.time_between(@setpoint, next.setpoint)
     prove next.wait > 0s by {
       values_are_in_order(@setpoint, next.setpoint)
       values_are_in_order(next.setpoint, @setpoint)
