@@ -51,7 +51,7 @@ These hold for every write of every firing, whatever the schedule, the readings,
 Around the firing:
 
 - A schedule passes the check exactly when it's within the kiln's limits and each ramp can follow the one before. No other can be fired, and only a firing sends the controller commands.
-- A register's word only comes from a read of its two bytes that succeeded, and a command only counts as taken if its write succeeded. Each is followed by a check that the file is still the controller. That the check notices one that's been removed, replaced or wiped is only tested.
+- A register's word only comes from a read of its two bytes that succeeded, and a command only counts as taken if its write succeeded. Neither counts unless a check found that the file is still the controller. That the check notices one that's been removed, replaced or wiped is only tested.
 - A row only counts as logged if its write succeeded, whether or not it's shown, and the log only counts as saved at its close if the sync succeeded.
 - A firing's outcome gives the exit code 4 exactly when the element may be on, and 0 exactly when it finished, with the element off and the log saved. Noticing that a lost last row or a failed close leaves the log incomplete is only tested.
 
