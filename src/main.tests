@@ -116,6 +116,113 @@ test "an abort has its own exit code, and so has an element that may be on" with
   })
 }
 
+const heating_warning = "kiln: THE KILN MAY STILL BE HEATING. Cut the kiln's power.\n"
+
+// How a command ends if the kiln gets too hot at `time`, after it has shown `before`.
+fn too_hot(before: Str, time: Str, reading: Str, setpoint: Str) -> CommandResult {
+  abort = "aborted: the kiln is at {reading}, too far from the setpoint of {setpoint}\n"
+  CommandResult {
+    exit_code: 4,
+    stdout: "{before} {time}  element off, but the kiln may still be heating\n {time}  {abort}",
+    stderr: "kiln: {abort}{heating_warning}",
+  }
+}
+
+const first_hour_of_glaze = """
+   0:00:00  setpoint 20.0, kiln 20.0
+   0:00:00  element on
+   0:00:00  climb 100/h to 600
+   1:00:00  setpoint 120.0, kiln 119.9
+
+  """
+
+test "a stuck relay gets the warning to cut the power" with scenarios {
+  with_tool(() => {
+    expect run_command("simulate glaze --kiln studio --log out --fault stuck-relay")
+      == too_hot(first_hour_of_glaze, "1:04:49", "168.1", "128.0")
+    expect read_file("out") is some(log)
+      and log.lines().last_items(2).map(line => line.cut(',').1 else "") == [
+        `element,,,,"element off, but the kiln may still be heating"`,
+        `end,,,,"aborted: the kiln is at 168.1, too far from the setpoint of 128.0"`,
+      ]
+  })
+}
+
+test "a dead element doesn't get the warning" with scenarios {
+  abort = "aborted: the kiln is at 89.9, too far from the setpoint of 130.0\n"
+  with_tool(() => {
+    expect run_command("simulate glaze --kiln studio --log out --fault dead-element")
+      == CommandResult {
+        exit_code: 3,
+        stdout: "{first_hour_of_glaze} 1:06:00  element off\n 1:06:00  {abort}",
+        stderr: "kiln: {abort}",
+      }
+  })
+}
+
+test "a relay that sticks during a pause gets the warning" with scenarios {
+  shown = """
+     0:00:00  setpoint 20.0, kiln 20.0
+     0:00:00  element on
+     0:00:00  climb 225/h to 50
+     0:08:00  hold at 50 for 1:00:00
+     0:10:00  paused
+
+    """
+
+  with_tool(() => {
+    write_file("soak", "climb 225/h to 50 hold 1h\n")
+    expect run_command(
+      "simulate soak --kiln studio --log out --pause-at 10m --fault stuck-relay --fault-at 20m"
+    ) == too_hot(shown, "0:24:01", "90.2", "50.0")
+  })
+}
+
+fn studio_with_margin(margin: Str) -> Text { studio.replace("runaway 40", "runaway {margin}") }
+
+test "a kiln that can't cool as far as its schedule gets the warning" with scenarios {
+  shown = """
+     0:00:00  setpoint 20.0, kiln 20.0
+     0:00:00  element on
+     0:00:00  climb 225/h to 30
+     0:02:40  cool 112.5/h to 5
+
+    """
+
+  with_tool(() => {
+    write_file("chill", "climb 225/h to 30\ncool 112.5/h to 5\n")
+    write_file("strict", studio_with_margin("9.9"))
+    expect run_command("simulate chill --kiln strict --log out")
+      == too_hot(shown, "0:13:17", "20.0", "10.1")
+  })
+}
+
+test "a kiln that's too hot to begin with gets the warning" with scenarios {
+  with_tool(() => {
+    write_file("low", "climb 100/h to 100\n")
+    write_file("registers", ['K', 'C', 0, 0, 0x40, 0x5C, 0, 0, 0, 0])
+    expect run_command(fire_command("low")) == too_hot("", "0:00:00", "272.0", "100.0")
+  })
+}
+
+test "a kiln that's exactly at the margin is sound" with scenarios {
+  shown = """
+     0:00:00  setpoint 5.0, kiln 20.0
+     0:00:00  element on
+     0:00:00  climb 100/h to 5
+     0:00:00  hold at 5 for 0:01:00
+     0:01:00  element off
+     0:01:00  finished
+
+    """
+
+  with_tool(() => {
+    write_file("cold", "climb 100/h to 5 hold 1m\n")
+    write_file("strict", studio_with_margin("15"))
+    expect run_command("simulate cold --kiln strict --log out") == CommandResult { stdout: shown }
+  })
+}
+
 test "a log never replaces a file" with scenarios {
   with_tool(() => {
     expect run_command("simulate brief --kiln studio --log glaze")
