@@ -53,6 +53,9 @@ pub fn fire(plan: Plan) -> Outcome {
   claim before Journal.record(_, _) { not has_gone_wrong() or Controller.write(:element, 0) called }
   claim before Operator.wait(_) { not has_gone_wrong() or Controller.write(:element, 0) called }
 
+  // The relay may be stuck, so a kiln that's too hot is never logged as simply off.
+  claim before Journal.record(_, event) { event != :element_off or not has_run_hot() }
+
   claim before check_for_runaway(_, _, limits) { limits.runaway == plan.limits.runaway }
 
   // Every setpoint is checked against a reading, and the element stays off until one has passed.

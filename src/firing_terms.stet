@@ -10,6 +10,13 @@ spec fn is_kiln_unsafe() -> Bool {
   controller.read_temperature failed or check_for_runaway failed
 }
 
+// Whether a reading was more than the runaway margin above its setpoint.
+spec fn has_run_hot() -> Bool {
+  any check_for_runaway(setpoint, reading, limits) failed _ {
+    value(reading) - value(setpoint) > exact(limits.runaway)
+  }
+}
+
 spec fn has_gone_wrong() -> Bool {
   is_kiln_unsafe()
     or Journal.record returned :failed

@@ -143,6 +143,14 @@ fn complain(exit_code: u8, message: Str) -> u8 {
 }
 
 fn main() -> u8 {
+  // Nobody walks away from a kiln that's too hot, whatever else has gone wrong.
+  claim not (any firing.fire(_) returned outcome {
+    outcome.abort is some(:runaway(setpoint, reading)) and reading > setpoint
+  })
+    or (result == 4
+      and last complain(_, message) returned _
+      and message.ends_with("Cut the kiln's power."))
+
   command = cli.read<Command>("kiln") catch e { return cli.report(e) }
   run(command) catch e {
     match e {
