@@ -4,7 +4,6 @@
 - **What does "no step faster than the rate" mean when the register moves in whole degrees?** It's read strictly: each change waits until the rate has paid for all of it, counted from the change before. So a late step is never caught up, and a ramp can take a little longer than planned.
 - **What should a hold be when the register can't store its temperature?** It's rounded toward where the ramp came from. `climb … to 1,220.7` holds at 1,220, and `cool … to 1,100.2` holds at 1,101.
 - **Should the controller have a watchdog?** The spec gives it none. So if the tool is killed outright, its computer sleeps or dies, or a write to the log hangs, the kiln stays at its last setpoint with the element on, and nothing watches it. So it does after a signal that the tool can't catch, such as SIGSTOP, SIGTTOU or SIGABRT. The tool's own progress lines bring on SIGTTOU if it ends up in the background of a terminal that has `stty tostop`, unless it was started after `trap '' TTOU`.
-- **Should a kiln that runs away hot get the warning to cut its power?** It doesn't. The tool writes element-off, logs "element off" and exits with 3, though a stuck relay goes on heating. It could give the warning and exit with 4 whenever the kiln is too hot, or stay to see that it cools. The first would also warn about a kiln that only cooled too slowly.
 - **Should a reading that never changes be a fault?** It isn't. A stuck reading is only noticed once the setpoint has moved away from it, so never during a hold or a pause. A time limit would notice it, but a steady kiln above 1,024 can fairly read the same whole degree for a long time.
 - **Should `fire` turn the element off when it refuses to start?** It writes nothing. So after a run was killed, the same command exits with 2, because its log exists, and the element stays on. It could write element-off whenever it has the controller's lock.
 - **Should `check` refuse a `runaway` margin that's smaller than a step?** It doesn't. With a margin of 0.9, a healthy kiln aborts hours in, at 1,024, where the register starts to move by whole degrees.
@@ -19,6 +18,7 @@
 5. A sensor fault, or a temperature that runs away from the setpoint, ends the firing, even during a pause.
 6. A schedule that's beyond my kiln's limits is never fired.
 7. A firing that finishes has run every segment in order, and every hold for its full time.
+8. If a firing ends because the kiln is too hot, I'm told to cut the power, and the exit code is 4.
 
 ## Other rules
 - A schedule begins with a climb, which starts at the kiln's own temperature. If the kiln is already past that hold, it starts at the hold, or aborts without heating if the gap is beyond the `runaway` margin.
@@ -27,6 +27,7 @@
 - A hold is optional, and is written like `90s`, `20m` or `1h30m`. Its time starts when the setpoint arrives, and not when the kiln does. Times stop counting at about 36,000 years.
 - All four of a kiln's limits are required. `max_temperature` limits the setpoint, so the kiln itself may be up to `runaway` above it before an abort.
 - A sensor fault is any status but 0, a register that can't be read, or a reading that's infinite, not a number or below -60.
+- A kiln is too hot when it's more than `runaway` above the setpoint, at the start, in a ramp, in a hold or in a pause. The log then says "element off, but the kiln may still be heating", and the warning to cut the power is the last line on standard error. If element-off isn't taken, the only warning is that the element may still be on.
 - A pause keeps the setpoint and the heat, and stops the schedule's clock.
 - SIGTERM, SIGHUP, SIGPWR and every other signal that would end the tool, and can be caught, abort as Ctrl-C does. So does a write that the controller or the log doesn't take.
 - Element-off is tried five times, 200 ms apart, whatever signals arrive meanwhile. If none is taken, the log says so before it's closed.

@@ -53,7 +53,8 @@ pub fn fire(plan: Plan) -> Outcome {
   claim before Journal.record(_, _) { not has_gone_wrong() or Controller.write(:element, 0) called }
   claim before Operator.wait(_) { not has_gone_wrong() or Controller.write(:element, 0) called }
 
-  // The relay may be stuck, so a kiln that's too hot is never logged as simply off.
+  // The relay may be stuck, so a kiln that's too hot is reported, and never logged as simply off.
+  claim (result.abort is some(:too_hot(_, _))) == has_run_hot()
   claim before Journal.record(_, event) { event != :element_off or not has_run_hot() }
 
   claim before check_for_runaway(_, _, limits) { limits.runaway == plan.limits.runaway }
@@ -120,7 +121,7 @@ pub fn fire(plan: Plan) -> Outcome {
   // This comes before any logging, which could stall.
   is_element_off = turn_off()
 
-  is_element_logged = try_to_log(if is_element_off { :element_off } else { :element_unknown })
+  is_element_logged = try_to_log(element_event(is_element_off, abort))
   is_end_logged = try_to_log(if abort is some(reason) { :aborted(reason) } else { :finished })
   is_closed = Journal.close() is :saved
   Outcome {
@@ -130,8 +131,16 @@ pub fn fire(plan: Plan) -> Outcome {
   }
 }
 
+// No reading can tell a stuck relay from a kiln that's slow to cool, or was hot to begin with.
+table element_event(is_element_off: Bool, abort: Abort?) -> Event {
+  false | _                    => :element_unknown
+  true  | some(:too_hot(_, _)) => :element_off_but_hot
+  true  | _                    => :element_off
+}
+
 fn run(plan: Plan) {
   claim Journal.close never called
+  claim (fails Abort.too_hot(_, _)) == has_run_hot()
   claim if succeeds { not has_gone_wrong() and has_asked_in_every_segment() }
   claim if succeeds {
     Firing.begin.calls.size == plan.segments.size and is_segment_over(plan)
@@ -169,6 +178,7 @@ fn run(plan: Plan) {
 // The first ramp begins at the kiln's own temperature, or at its hold if the kiln is warmer.
 fn start(first: Ramp, limits: Limits) -> Firing {
   proved require first.direction == :climb
+  claim (fails Abort.too_hot(_, _)) == has_run_hot()
   claim if succeeds { has_clock_reached(result.now.micros()) }
   claim if succeeds {
     not overshoots(first, result.setpoint) and register_holds(result.setpoint)
@@ -213,6 +223,7 @@ fn Firing.begin(edit self, segment: Segment) {
 
 fn Firing.follow(edit self, segment: Segment) {
   proved require not overshoots(segment.ramp, @setpoint) and @kept_for == 0s
+  claim (fails Abort.too_hot(_, _)) == has_run_hot()
   claim if succeeds { not has_gone_wrong() and Operator.wait called }
   claim before Controller.write(register, word) {
     not has_gone_wrong()
@@ -265,6 +276,7 @@ fn Firing.follow(edit self, segment: Segment) {
 
 fn Firing.hold(edit self, segment: Segment) {
   proved require @setpoint == segment.ramp.hold_setpoint()
+  claim (fails Abort.too_hot(_, _)) == has_run_hot()
   claim if succeeds { not has_gone_wrong() }
   claim before Controller.write(register, word) { is_rewrite(register, word, old @setpoint) }
   claim @setpoint == old @setpoint and Firing.start_timing never called
@@ -277,6 +289,7 @@ fn Firing.hold(edit self, segment: Segment) {
 
 // Stays at the setpoint, watching the kiln, until it has lasted for `time`.
 fn Firing.keep(edit self, time: Duration) {
+  claim (fails Abort.too_hot(_, _)) == has_run_hot()
   claim @setpoint == old @setpoint and Firing.start_timing never called
   claim before Controller.write(register, word) { is_rewrite(register, word, old @setpoint) }
   claim if succeeds { @kept_for >= time and not @is_paused }
@@ -320,6 +333,7 @@ fn Firing.obey(edit self, request: Request) {
 
 // Writes a setpoint, and reads back the thermocouple.
 fn Firing.step(edit self, setpoint: Setpoint) {
+  claim (fails Abort.too_hot(_, _)) == has_run_hot()
   claim if succeeds { @setpoint == setpoint and register_holds(setpoint) }
   claim if succeeds { is_timed_fairly(self, old self) }
   claim if setpoint == old @setpoint { Firing.start_timing never called }
@@ -359,9 +373,9 @@ fn Firing.read_clock(edit self) {
 }
 
 fn check_for_runaway(setpoint: Setpoint, reading: Reading, limits: Limits) {
-  if (value(reading) - value(setpoint)).abs() > exact(limits.runaway) {
-    fail Abort.runaway(setpoint, reading)
-  }
+  excess = value(reading) - value(setpoint)
+  if excess > exact(limits.runaway) { fail Abort.too_hot(setpoint, reading) }
+  if excess < -exact(limits.runaway) { fail Abort.too_cold(setpoint, reading) }
 }
 
 // This asks the operator even if the time is already up, so that a late firing can be stopped too.

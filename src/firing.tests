@@ -113,7 +113,7 @@ test "a kiln that's a little past the first hold starts at that hold"
 
 test "a kiln that's far past the first hold is never turned on"
     with Controller, Operator = kiln_at(521.0) {
-  expect fire_text("climb 100/h to 510").abort is some(:runaway(_, _))
+  expect fire_text("climb 100/h to 510").abort is some(:too_hot(_, _))
   expect Controller.write.calls.size == 1
   expect_safe_ending()
 }
@@ -154,10 +154,12 @@ test "the kiln is still watched through segments that are over as soon as they'r
 
 // The simulated kiln drifts by 2 degrees a second, so it's just at the margin after 5 seconds.
 test "a runaway in either direction aborts as soon as it's beyond the margin" {
-  (breakdown, reading) = each((Breakdown.stuck_relay, F32(612.0)), (:dead_element, 588.0))
+  (breakdown, abort) = each(
+    (Breakdown.stuck_relay, Abort.too_hot(round_down(exact(600)), round_down(exact(612)))),
+    (:dead_element, :too_cold(round_down(exact(600)), round_down(exact(588)))),
+  )
   with Controller, Operator = kiln_at(600.0, [Cue { at: 2s, happening: :break_down(breakdown) }]) {
-    expect fire_text("climb 100/h to 600 hold 1m").abort is some(:runaway(_, seen))
-      and to_half(seen).to_f32() == reading
+    expect fire_text("climb 100/h to 600 hold 1m").abort == abort
     expect end_time() == 8s
     expect_safe_ending()
   }

@@ -3,7 +3,12 @@ import ./controller { Fault, Reading }
 import ./schedule { Segment }
 import ./setpoint { Setpoint }
 
-pub type Abort = fault(Fault) | runaway(setpoint: Setpoint, reading: Reading) | stopped | log_failed
+pub type Abort =
+  | fault(Fault)
+  | too_hot(setpoint: Setpoint, reading: Reading)
+  | too_cold(setpoint: Setpoint, reading: Reading)
+  | stopped
+  | log_failed
 
 pub type Event =
   | element_on
@@ -13,7 +18,8 @@ pub type Event =
   | paused
   | resumed
   | element_off
-  | element_unknown  // The controller didn't take the command to turn it off.
+  | element_off_but_hot  // The controller took the command, but the relay may be stuck.
+  | element_unknown      // The controller didn't take the command to turn it off.
   | finished
   | aborted(Abort)
 

@@ -39,7 +39,7 @@ fn row(time: Duration, event: Event) -> Text {
       written = "{report.register(setpoint)},{report.temperature(setpoint)}"
       return "{seconds(time)},step,{written},{report.temperature(reading)},\n"
     }
-    :element_on | :element_off | :element_unknown => "element"
+    :element_on | :element_off | :element_off_but_hot | :element_unknown => "element"
     :ramp(_) => "ramp"
     :hold(_) => "hold"
     :paused | :resumed => "operator"

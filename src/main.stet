@@ -111,7 +111,7 @@ fn run_firing(checked: Plan, options: Fire) -> Outcome {
 
 // Reports all that went wrong. The exit code is that of the worst, which comes last.
 fn conclude(outcome: Outcome) -> u8 {
-  claim (result == 4) == not outcome.is_element_off
+  claim (result == 4) == (not outcome.is_element_off or outcome.abort is some(:too_hot(_, _)))
   claim (result == 0) == (outcome.abort is none and outcome.is_element_off and outcome.is_log_saved)
 
   var exit_code: u8 = 0
@@ -122,6 +122,8 @@ fn conclude(outcome: Outcome) -> u8 {
 
   if not outcome.is_element_off {
     exit_code = complain(4, "THE ELEMENT MAY STILL BE ON. Cut the kiln's power.")
+  } else if outcome.abort is some(:too_hot(_, _)) {
+    exit_code = complain(4, "THE KILN MAY STILL BE HEATING. Cut the kiln's power.")
   }
 
   exit_code
@@ -144,9 +146,7 @@ fn complain(exit_code: u8, message: Str) -> u8 {
 
 fn main() -> u8 {
   // Nobody walks away from a kiln that's too hot, whatever else has gone wrong.
-  claim not (any firing.fire(_) returned outcome {
-    outcome.abort is some(:runaway(setpoint, reading)) and reading > setpoint
-  })
+  claim not firing.fire returned Outcome { abort: some(:too_hot(_, _)), .. }
     or (result == 4
       and last complain(_, message) returned _
       and message.ends_with("Cut the kiln's power."))

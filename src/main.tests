@@ -205,6 +205,21 @@ test "a kiln that's too hot to begin with gets the warning" with scenarios {
   })
 }
 
+test "a hot kiln whose controller won't take element-off gets that warning alone" with scenarios {
+  abort = "aborted: the kiln is at 272.0, too far from the setpoint of 20.2\n"
+  with_tool(() => {
+    set_register(4, 0x5C40)
+
+    // Starting the log takes three changes to the disk, and the five after those fail.
+    main_host().edit_disk(disk => disk.failing_changes = [3, 0, 0, 0, 0])
+    expect run_command(fire_command("brief")) == CommandResult {
+      exit_code: 4,
+      stdout: " 0:00:00  the element may still be on\n 0:00:00  {abort}",
+      stderr: "kiln: {abort}kiln: THE ELEMENT MAY STILL BE ON. Cut the kiln's power.\n",
+    }
+  })
+}
+
 test "a kiln that's exactly at the margin is sound" with scenarios {
   shown = """
      0:00:00  setpoint 5.0, kiln 20.0
@@ -241,6 +256,15 @@ fn registers() -> List<u8> {
 
 fn setpoint_word() -> u16? { registers().le16(6) }
 fn element_word() -> u16? { registers().le16(8) }
+
+// This changes the file that a firing has open, where `write_file` might replace it.
+fn set_register(at: Int, word: u16) {
+  main_host().edit_disk(disk => {
+    edit block = disk.files.get("registers") else panic("the scene has registers")
+    block[at] = word.le_bytes()[0]
+    block[at + 1] = word.le_bytes()[1]
+  })
+}
 
 fn start_glaze() -> HostProcess {
   process = start_command(fire_command("glaze"))
@@ -312,14 +336,7 @@ test "a fault in the controller's own registers ends the firing at its next step
     process = start_glaze()
     if is_paused { process.signal(:usr1) }
     wait(5s)
-
-    // This changes the file that the firing has open, where `write_file` might replace it.
-    main_host().edit_disk(disk => {
-      edit block = disk.files.get("registers") else panic("the scene has registers")
-      block[at] = word.le_bytes()[0]
-      block[at + 1] = word.le_bytes()[1]
-    })
-
+    set_register(at, word)
     expect_abort(process, 1.1s, reason)
   })
 }
@@ -333,6 +350,18 @@ test "a controller that's replaced during a firing isn't reported as turned off"
     write_file("registers", running)
     expect process.wait_for_exit(2s) == 4
     expect process.stderr().ends_with("THE ELEMENT MAY STILL BE ON. Cut the kiln's power.\n")
+  })
+}
+
+test "a kiln that's too hot gets the warning last, even if the log is incomplete" with scenarios {
+  with_tool(() => {
+    process = start_glaze()
+    main_host().edit_disk(disk => disk.failing_syncs = 1)
+    set_register(4, 0x5C40)
+    expect process.wait_for_exit(1.1s) == 4 and element_word() == 0
+    expect process.stderr()
+      .starts_with("kiln: the log is incomplete\nkiln: aborted: the kiln is at")
+    expect process.stderr().ends_with(heating_warning)
   })
 }
 

@@ -44,6 +44,7 @@ pub fn describe(event: Event) -> Text {
     :paused => "paused"
     :resumed => "resumed"
     :element_off => "element off"
+    :element_off_but_hot => "element off, but the kiln may still be heating"
     :element_unknown => "the element may still be on"
     :finished => "finished"
     :aborted(abort) => "aborted: {describe_abort(abort)}"
@@ -53,7 +54,7 @@ pub fn describe(event: Event) -> Text {
 pub fn describe_abort(abort: Abort) -> Text {
   match abort {
     :fault(fault) => copy fault.message
-    :runaway(setpoint, reading) =>
+    :too_hot(setpoint, reading) | :too_cold(setpoint, reading) =>
       "the kiln is at {rounded(reading)}, too far from the setpoint of {rounded(setpoint)}"
     :stopped => "stopped by the operator"
     :log_failed => "the log can't be written"

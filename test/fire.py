@@ -54,10 +54,10 @@ class Firing:
             assert time.monotonic() < deadline, f"the log never said {detail!r}"
             time.sleep(0.01)
 
-    def expect_end(self, exit_code, detail):
+    def expect_end(self, exit_code, detail, element="element off"):
         assert self.process.wait(timeout=60) == exit_code, self.process.returncode
         assert self.get(ELEMENT, "<H") == 0
-        assert [row["detail"] for row in self.rows()[-2:]] == ["element off", detail]
+        assert [row["detail"] for row in self.rows()[-2:]] == [element, detail]
 
 
 # Three degrees at 3,600 an hour take three seconds, and the hold takes one more.
@@ -90,7 +90,10 @@ for name in ["SIGALRM", "SIGVTALRM", "SIGPROF", "SIGXCPU", "SIGIO"] + linux_only
 with Firing("runaway", "climb 1/h to 1022 hold 1h") as firing:
     firing.wait_for("element on")
     firing.put(THERMOCOUPLE, "<e", 1063)
-    firing.expect_end(3, "aborted: the kiln is at 1063.0, too far from the setpoint of 1022.0")
+    firing.expect_end(
+        4, "aborted: the kiln is at 1063.0, too far from the setpoint of 1022.0",
+        element="element off, but the kiln may still be heating",
+    )
 
 
 def fill(output, most=1 << 30):
