@@ -456,6 +456,21 @@ test "a second firing can't disturb the first" with scenarios {
   })
 }
 
+const off_notice = "kiln: no firing was started, and the element was told to turn off\n"
+
+test "after a kill, the same command turns the element off" with scenarios {
+  with_tool(() => {
+    start_glaze().signal(:kill)
+    wait(1s)
+    left = registers()
+    log = read_file("out")
+    expect element_word() == 1
+    expect run_command(fire_command("glaze"))
+      == CommandResult { exit_code: 2, stderr: "kiln: out: it already exists\n{off_notice}" }
+    expect registers() == concat([left[..8], [0, 0]]) and read_file("out") == log
+  })
+}
+
 test "a firing outlives the reader of its output" with scenarios {
   with_tool(() => {
     process = start_command(fire_command("brief"))
