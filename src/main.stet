@@ -151,6 +151,10 @@ fn main() -> u8 {
       and last complain(_, message) returned _
       and message.ends_with("Cut the kiln's power."))
 
+  // Once it has taken charge of a controller, there's no way out without element-off.
+  claim after Device.open returned _ { Device.write(_, :element, 0) called }
+  claim not Device.open returned _ or last Device.write returned :done or result == 4
+
   command = cli.read<Command>("kiln") catch e { return cli.report(e) }
   run(command) catch e {
     match e {

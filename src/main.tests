@@ -13,6 +13,9 @@ const brief = "climb 225/h to 20.2 hold 2s\n"
 // A controller at 20 degrees, with its element off, that still has 1,220 from its last firing.
 const idle: [u8] = ['K', 'C', 0, 0, 0x00, 0x4D, 0xC4, 0x64, 0, 0]
 
+// A controller whose firing was killed at 20.03, with its element still on.
+const abandoned: [u8] = ['K', 'C', 0, 0, 0x00, 0x4D, 0x02, 0x4D, 1, 0]
+
 fn with_tool(scene: fn()) {
   files: [(Str, [u8])] = [
     ("studio", studio),
@@ -456,6 +459,7 @@ test "a second firing can't disturb the first" with scenarios {
   })
 }
 
+const element_warning_line = "kiln: THE ELEMENT MAY STILL BE ON. Cut the kiln's power.\n"
 const off_notice = "kiln: no firing was started, and the element was told to turn off\n"
 
 test "after a kill, the same command turns the element off" with scenarios {
@@ -468,6 +472,48 @@ test "after a kill, the same command turns the element off" with scenarios {
     expect run_command(fire_command("glaze"))
       == CommandResult { exit_code: 2, stderr: "kiln: out: it already exists\n{off_notice}" }
     expect registers() == concat([left[..8], [0, 0]]) and read_file("out") == log
+  })
+}
+
+test "whatever keeps the log from starting, element-off is the only write" with scenarios {
+  (log, reason) = each(
+    ("earlier", "it already exists"),
+    ("registers", "it already exists"),
+    ("lost/out", "no such file or folder"),
+    ("glaze/out", "it isn't a folder"),
+    ("denied", "access is denied"),
+    ("full", "the disk is full"),
+    ("unsynced", "the system reported an error"),
+  )
+  earlier = "seconds,event,register,setpoint,temperature,detail\n"
+  with_tool(() => {
+    write_file("registers", abandoned)
+    write_file("earlier", earlier)
+    main_host().edit_disk(disk => {
+      disk.denied = ["denied"]
+      if log == "full" { disk.free_bytes = 0 }
+      if log == "unsynced" { disk.failing_syncs = 1 }
+    })
+
+    expect run_command(fire_command("glaze", log))
+      == CommandResult { exit_code: 2, stderr: "kiln: {log}: {reason}\n{off_notice}" }
+    expect registers() == concat([abandoned[..8], [0, 0]]) and read_file("earlier") == earlier
+  })
+}
+
+test "without a log, element-off still gets five attempts, and then the warning" with scenarios {
+  refusals = each(0..=5)
+  is_interrupted = each(false, true)
+  with_tool(() => {
+    write_file("registers", abandoned)
+    main_host().edit_disk(disk => disk.failing_changes = List.filled(refusals, 0))
+    process = start_command(fire_command("glaze", "glaze"))
+    wait(100ms)
+    if is_interrupted and refusals > 0 { process.signal(:int) }
+
+    (exit_code, ending) = if refusals < 5 { (2, off_notice) } else { (4, element_warning_line) }
+    expect process.wait_for_exit(1s) == exit_code
+    expect (process.stdout(), process.stderr()) == ("", "kiln: glaze: it already exists\n{ending}")
   })
 }
 
