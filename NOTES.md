@@ -5,7 +5,6 @@
 - **What should a hold be when the register can't store its temperature?** It's rounded toward where the ramp came from. `climb … to 1,220.7` holds at 1,220, and `cool … to 1,100.2` holds at 1,101.
 - **Should the controller have a watchdog?** The spec gives it none. So if the tool is killed outright, its computer sleeps or dies, or a write to the log hangs, the kiln stays at its last setpoint with the element on, and nothing watches it. So it does after a signal that the tool can't catch, such as SIGSTOP, SIGTTOU or SIGABRT. The tool's own progress lines bring on SIGTTOU if it ends up in the background of a terminal that has `stty tostop`, unless it was started after `trap '' TTOU`.
 - **Should a reading that never changes be a fault?** It isn't. A stuck reading is only noticed once the setpoint has moved away from it, so never during a hold or a pause. A time limit would notice it, but a steady kiln above 1,024 can fairly read the same whole degree for a long time.
-- **Should `fire` turn the element off when it refuses to start?** It writes nothing. So after a run was killed, the same command exits with 2, because its log exists, and the element stays on. It could write element-off whenever it has the controller's lock.
 - **Should `check` refuse a `runaway` margin that's smaller than a step?** It doesn't. With a margin of 0.9, a healthy kiln aborts hours in, at 1,024, where the register starts to move by whole degrees.
 - **Should one bad reading abort?** It does, with no grace period. That includes a kiln that cools more slowly than its schedule, once it's beyond the `runaway` margin.
 - **Does resuming cover a restart of the tool?** No. A pause lasts within one run, and a new run begins at the first line.
@@ -19,6 +18,7 @@
 6. A schedule that's beyond my kiln's limits is never fired.
 7. A firing that finishes has run every segment in order, and every hold for its full time.
 8. If a firing ends because the kiln is too hot, I'm told to cut the power, and the exit code is 4.
+9. Once `fire` has taken charge of a controller, it never exits of its own accord without telling the element to turn off.
 
 ## Other rules
 - A schedule begins with a climb, which starts at the kiln's own temperature. If the kiln is already past that hold, it starts at the hold, or aborts without heating if the gap is beyond the `runaway` margin.
@@ -32,6 +32,7 @@
 - SIGTERM, SIGHUP, SIGPWR and every other signal that would end the tool, and can be caught, abort as Ctrl-C does. So does a write that the controller or the log doesn't take.
 - Element-off is tried five times, 200 ms apart, whatever signals arrive meanwhile. If none is taken, the log says so before it's closed.
 - A log never replaces an existing file. A controller that another run is firing is refused, and so is a file without the signature.
+- `fire` takes charge of a controller when it has the lock and has found the signature. If it then can't start its log, for any reason, it writes element-off and no other register, and prints nothing on standard output. It reports the trouble with the log, says that no firing was started and exits with 2, or if element-off isn't taken, warns that the element may still be on and exits with 4.
 - If the controller's file is removed, renamed or replaced during a firing, or loses its signature, the firing aborts. Element-off is still sent to the file that was opened, but doesn't count as taken.
 - If standard error is stalled, the tool waits to give its last message. Element-off has been tried by then.
 - Progress lines are dropped or cut short if standard output is closed, or in `fire` if it stalls. The firing goes on, and its exit code is the same.

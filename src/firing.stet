@@ -387,7 +387,10 @@ fn wait(time: Duration) -> Request? {
   }
 }
 
-fn turn_off() -> Bool {
+// Returns false if the controller took none of the attempts.
+pub fn turn_off() -> Bool {
+  claim before Controller.write(register, word) { register == :element and word == 0 }
+  claim Controller.write called and result == last Controller.write returned :done
   claim before Operator.wait(time) { time <= 200ms }
 
   for _ in 1..off_attempts {

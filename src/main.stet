@@ -21,8 +21,8 @@ import ./report
 import ./schedule
 import ./simulation { Breakdown, Cue, Simulation }
 
-// So the claims of `fire` cover every write that the program makes to a controller.
-claim never uses Controller.write except [firing.fire]
+// So the claims of these two cover every write that the program makes to a controller.
+claim never uses Controller.write except [firing.fire, firing.turn_off]
 
 // Runs ramp-and-hold firing schedules on a kiln controller.
 type Command =
@@ -95,19 +95,32 @@ fn run_simulation(checked: Plan, options: Simulate) -> Outcome {
   }
 }
 
+// `fire` took charge of a controller, but couldn't start its log.
+type NotStarted { error: io.Error, is_element_off: Bool }
+
 fn run_firing(checked: Plan, options: Fire) -> Outcome {
   sockets.receive_signals(live.signals(Process.system()), queue => {
     // A panic in the device, the log or the progress lines would leave the element on.
     claim never panics
 
-    with Controller = Device.open(options.controller.path()),
-        Journal = LogFile.create(options.log.path(), "firing at {Clock.now()}"),
-        Journal = Progress { period: 1m, patience: 100ms },
-        Operator = Live { queue, began: Clock.monotonic() } {
-      firing.fire(checked)
+    with Controller = Device.open(options.controller.path()) {
+      log = LogFile.create(options.log.path(), "firing at {Clock.now()}") catch error {
+        // A run that was killed leaves its log behind, and its element on.
+        with Operator = Live { queue, began: Clock.monotonic() } {
+          fail NotStarted { error, is_element_off: firing.turn_off() }
+        }
+      }
+
+      with Journal = take log,
+          Journal = Progress { period: 1m, patience: 100ms },
+          Operator = Live { queue, began: Clock.monotonic() } {
+        firing.fire(checked)
+      }
     }
   })
 }
+
+const element_warning = "THE ELEMENT MAY STILL BE ON. Cut the kiln's power."
 
 // Reports all that went wrong. The exit code is that of the worst, which comes last.
 fn conclude(outcome: Outcome) -> u8 {
@@ -121,12 +134,18 @@ fn conclude(outcome: Outcome) -> u8 {
   }
 
   if not outcome.is_element_off {
-    exit_code = complain(4, "THE ELEMENT MAY STILL BE ON. Cut the kiln's power.")
+    exit_code = complain(4, element_warning)
   } else if outcome.abort is some(:too_hot(_, _)) {
     exit_code = complain(4, "THE KILN MAY STILL BE HEATING. Cut the kiln's power.")
   }
 
   exit_code
+}
+
+fn conclude_unstarted(failure: NotStarted) -> u8 {
+  _ = complain(2, failure.error.unquoted())
+  if not failure.is_element_off { return complain(4, element_warning) }
+  complain(2, "no firing was started, and the element was told to turn off")
 }
 
 fn run(command: Command) -> u8 {
@@ -160,6 +179,7 @@ fn main() -> u8 {
     match e {
       Refused(refused) => complain(1, refused.message)
       NotAController(_) => complain(2, "--controller isn't a kiln controller's registers")
+      NotStarted(failure) => conclude_unstarted(failure)
       io.Error(error) => complain(2, error.unquoted())
     }
   }

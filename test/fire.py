@@ -23,11 +23,9 @@ class Firing:
             file.write(schedule)
         self.registers = os.open(f"{name}.registers", os.O_RDWR | os.O_CREAT)
         os.write(self.registers, struct.pack("<2sHeeH", b"KC", 0, 1022, 0, 0))
-        self.process = subprocess.Popen(
-            [os.environ["PROGRAM"], "fire", f"{name}.schedule", "--kiln", "kiln",
-             "--controller", f"{name}.registers", "--log", self.log],
-            stdout=stdout,
-        )
+        self.command = [os.environ["PROGRAM"], "fire", f"{name}.schedule", "--kiln", "kiln",
+                        "--controller", f"{name}.registers", "--log", self.log]
+        self.process = subprocess.Popen(self.command, stdout=stdout)
 
     def __enter__(self):
         return self
@@ -94,6 +92,17 @@ with Firing("runaway", "climb 1/h to 1022 hold 1h") as firing:
         4, "aborted: the kiln is at 1063.0, too far from the setpoint of 1022.0",
         element="element off, but the kiln may still be heating",
     )
+
+# The same command leaves a live firing alone, and turns the element off once that's been killed.
+with Firing("killed", "climb 1/h to 1022 hold 1h") as firing:
+    firing.wait_for("element on")
+    assert subprocess.run(firing.command, timeout=60).returncode == 2
+    firing.process.kill()
+    firing.process.wait()
+    assert firing.get(ELEMENT, "<H") == 1
+    rows = firing.rows()
+    assert subprocess.run(firing.command, timeout=60).returncode == 2
+    assert firing.get(ELEMENT, "<H") == 0 and firing.rows() == rows
 
 
 def fill(output, most=1 << 30):
