@@ -19,6 +19,7 @@
 7. A firing that finishes has run every segment in order, and every hold for its full time.
 8. If a firing ends because the kiln is too hot, I'm told to cut the power, and the exit code is 4.
 9. Once `fire` has taken charge of a controller, it never exits of its own accord without telling the element to turn off.
+10. `fire` never writes to a controller that another run is firing, or to a file that isn't a controller.
 
 ## Other rules
 - A schedule begins with a climb, which starts at the kiln's own temperature. If the kiln is already past that hold, it starts at the hold, or aborts without heating if the gap is beyond the `runaway` margin.

@@ -54,7 +54,8 @@ Around the firing:
 - A register's word only comes from a read of its two bytes that succeeded, and a command only counts as taken if its write succeeded. Neither counts unless a check found that the file is still the controller. That the check notices one that's been removed, replaced or wiped is only tested.
 - A row only counts as logged if its write succeeded, whether or not it's shown, and the log only counts as saved at its close if the sync succeeded.
 - If a firing finds the kiln more than the runaway margin above its setpoint, the log never says just "element off", the last message is to cut the power, and the exit code is 4. What the log says in its place, and which of the two warnings is given, is only tested.
-- Once `fire` has opened a controller, it doesn't return without sending element-off, and the exit code is 4 unless the controller took its last write. The messages and the exit code of 2 for a log that can't be started are only tested.
+- `fire` only takes charge of a controller after the schedule has passed its check, the lock has been taken and the check for the signature has passed. That the lock keeps another run out, and that the check refuses other files, is only tested.
+- Once it has taken charge, it doesn't return without sending element-off, and the exit code is 4 unless the controller took its last write. The messages and the exit code of 2 for a log that can't be started are only tested.
 - A firing's outcome gives the exit code 4 exactly when the element may be on or the kiln was too hot, and 0 exactly when it finished, with the element off and the log saved. Noticing that a lost last row or a failed close leaves the log incomplete is only tested.
 
 The proofs stop at the clock, the files and the half float. They take the clock's readings as true. They decode a half float from its bits, and tests compare that with the library for every word. They would also hold of a program that aborted every firing, or never turned the element on, so it's the tests that show a good firing runs to its end, with schedules of up to eight segments checked step by step.

@@ -23,6 +23,10 @@ table output_offset(register: Output) -> Size {
 // The lock keeps a second firing off the same kiln. The signature keeps a mistyped name from
 // getting setpoints written into some other file.
 pub fn Device.open(path: Path) -> Device {
+  claim before io.File.lock(_, _, shared) { not shared }
+  claim if succeeds { io.File.lock returned _ and has_registers returned true }
+  claim io.File.write_at never called
+
   file = io.open_to_write(path, create: false)
   file.lock(wait: 0s)
   if not has_registers(file) { fail NotAController {} }

@@ -174,6 +174,9 @@ fn main() -> u8 {
   claim after Device.open returned _ { Device.write(_, :element, 0) called }
   claim not Device.open returned _ or last Device.write returned :done or result == 4
 
+  // It takes charge of none for a wrong option, or a schedule or limits that it can't use.
+  claim before Device.open(_) { load_plan returned _ }
+
   command = cli.read<Command>("kiln") catch e { return cli.report(e) }
   run(command) catch e {
     match e {

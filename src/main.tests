@@ -517,6 +517,38 @@ test "without a log, element-off still gets five attempts, and then the warning"
   })
 }
 
+test "a command that's refused before it takes charge leaves even a live element alone"
+    with scenarios {
+  (command, exit_code) = each(
+    ("fire brief --kiln studio --controller registers --log glaze --fast", 2),
+    ("fire hot --kiln studio --controller registers --log glaze", 1),
+    ("fire lost --kiln studio --controller registers --log glaze", 2),
+    ("fire brief --kiln hot --controller registers --log glaze", 1),
+    ("fire brief --kiln lost --controller registers --log glaze", 2),
+  )
+  with_tool(() => {
+    write_file("registers", abandoned)
+    write_file("hot", "climb 100/h to 1400")
+    expect run_command(command).exit_code == exit_code
+    expect registers() == abandoned
+  })
+}
+
+test "a log that exists is no reason to write to a busy controller, or to some other file"
+    with scenarios {
+  other = "not a kiln's registers\n"
+  with_tool(() => {
+    first = start_glaze()
+    expect run_command(fire_command("glaze")) == complaint(2, "registers: it's busy")
+    expect element_word() == 1 and first.exit_code() is none
+
+    write_file("other", other)
+    expect run_command("fire glaze --kiln studio --controller other --log out")
+      == complaint(2, "--controller isn't a kiln controller's registers")
+    expect read_file("other") == other
+  })
+}
+
 test "a firing outlives the reader of its output" with scenarios {
   with_tool(() => {
     process = start_command(fire_command("brief"))
