@@ -56,6 +56,15 @@ test "element-off is still sent to a controller that was renamed, but isn't coun
   expect io.read("elsewhere").le16(8) == 0
 }
 
+test "a file that has become something else gets no setpoint, and isn't turned on" {
+  with Controller = open_device() {
+    io.open_to_write("registers").write_at(0, "other text")
+    expect Controller.write(each(Output.all), 1) == :failed
+  }
+
+  expect io.read_text("registers") == "other text"
+}
+
 // What can become of a controller's file while a firing has it open.
 type Length = Int where 0 <= it < 10
 type Mishap = removed | moved | replaced | cut_to(Length) | overwritten
