@@ -68,6 +68,11 @@ pub Device is Controller {
       at == output_offset(register) and bytes.size == 2 and bytes.le16(0) == word
     }
 
+    // Only element-off goes to a file that wasn't just seen to be the controller.
+    claim before io.File.write_at(_, _, _) {
+      (register == :element and word == 0) or last Device.is_connected returned true
+    }
+
     // The write comes first, so that element-off still reaches a controller that was only renamed.
     @file.write_at(output_offset(register), word.le_bytes()) catch _ { return :failed }
     if @is_connected() { :done } else { :failed }
