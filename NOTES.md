@@ -1,6 +1,7 @@
 # Notes
 
 ## Open questions
+- **Should element-off go to a file that has lost its signature during a firing?** Rules 4 and 9 say yes, and rule 10 says no. It's sent, since the kiln behind the file may still be heating. So if some other file is copied over the controller's during a firing, its bytes 8 and 9 are zeroed.
 - **What does "no step faster than the rate" mean when the register moves in whole degrees?** It's read strictly: each change waits until the rate has paid for all of it, counted from the change before. So a late step is never caught up, and a ramp can take a little longer than planned.
 - **What should a hold be when the register can't store its temperature?** It's rounded toward where the ramp came from. `climb … to 1,220.7` holds at 1,220, and `cool … to 1,100.2` holds at 1,101.
 - **Should the controller have a watchdog?** The spec gives it none. So if the tool is killed outright, its computer sleeps or dies, or a write to the log hangs, the kiln stays at its last setpoint with the element on, and nothing watches it. So it does after a signal that the tool can't catch, such as SIGSTOP, SIGTTOU or SIGABRT. The tool's own progress lines bring on SIGTTOU if it ends up in the background of a terminal that has `stty tostop`, unless it was started after `trap '' TTOU`.
@@ -19,7 +20,7 @@
 7. A firing that finishes has run every segment in order, and every hold for its full time.
 8. If a firing ends because the kiln is too hot, I'm told to cut the power, and the exit code is 4.
 9. Once `fire` has taken charge of a controller, it never exits of its own accord without telling the element to turn off.
-10. `fire` never writes to a controller that another run is firing, or to a file that isn't a controller.
+10. `fire` never writes to a controller that another run is firing, or to a file that isn't a controller. The one exception is element-off, for a file that was the controller when `fire` took charge of it.
 
 ## Other rules
 - A schedule begins with a climb, which starts at the kiln's own temperature. If the kiln is already past that hold, it starts at the hold, or aborts without heating if the gap is beyond the `runaway` margin.
@@ -34,6 +35,6 @@
 - Element-off is tried five times, 200 ms apart, whatever signals arrive meanwhile. If none is taken, the log says so before it's closed.
 - A log never replaces an existing file. A controller that another run is firing is refused, and so is a file without the signature.
 - `fire` takes charge of a controller when it has the lock and has found the signature. If it then can't start its log, for any reason, it writes element-off and no other register, and prints nothing on standard output. It reports the trouble with the log, says that no firing was started and exits with 2, or if element-off isn't taken, warns that the element may still be on and exits with 4.
-- If the controller's file is removed, renamed or replaced during a firing, or loses its signature, the firing aborts. Element-off is still sent to the file that was opened, but doesn't count as taken.
+- If the controller's file is removed, renamed or replaced during a firing, or loses its signature, the firing aborts. Element-off, and nothing else, is still sent to the file that was opened, but doesn't count as taken.
 - If standard error is stalled, the tool waits to give its last message. Element-off has been tried by then.
 - Progress lines are dropped or cut short if standard output is closed, or in `fire` if it stalls. The firing goes on, and its exit code is the same.

@@ -51,7 +51,7 @@ These hold for every write of every firing, whatever the schedule, the readings,
 Around the firing:
 
 - A schedule passes the check exactly when it's within the kiln's limits and each ramp can follow the one before. No other can be fired, and only a firing writes a setpoint or turns the element on.
-- A register's word only comes from a read of its two bytes that succeeded, and a command only counts as taken if its write succeeded. Neither counts unless a check found that the file is still the controller. That the check notices one that's been removed, replaced or wiped is only tested.
+- A register's word only comes from a read of its two bytes that succeeded, and a command only counts as taken if its write succeeded. Neither counts unless a check found that the file is still the controller, and nothing but element-off is written unless one has just found that. That the check notices one that's been removed, replaced or wiped is only tested.
 - A row only counts as logged if its write succeeded, whether or not it's shown, and the log only counts as saved at its close if the sync succeeded.
 - If a firing finds the kiln more than the runaway margin above its setpoint, the log never says just "element off", the last message is to cut the power, and the exit code is 4. What the log says in its place, and which of the two warnings is given, is only tested.
 - `fire` only takes charge of a controller after the schedule has passed its check, the lock has been taken and the check for the signature has passed. That the lock keeps another run out, and that the check refuses other files, is only tested.

@@ -63,7 +63,9 @@ pub Device is Controller {
   }
 
   fn write(self, register: Output, word: u16) -> Controller.write {
-    claim (result is :done) == (io.File.write_at returned _ and Device.is_connected returned true)
+    claim (result is :done)
+      == (io.File.write_at returned _ and last Device.is_connected returned true)
+    claim after io.File.write_at returned _ { Device.is_connected called }
     claim before io.File.write_at(_, at, bytes) {
       at == output_offset(register) and bytes.size == 2 and bytes.le16(0) == word
     }
@@ -73,7 +75,10 @@ pub Device is Controller {
       (register == :element and word == 0) or last Device.is_connected returned true
     }
 
-    // The write comes first, so that element-off still reaches a controller that was only renamed.
+    // Element-off is always sent, as a controller that was renamed or wiped may still be heating.
+    is_element_off = register == :element and word == controller.element_off
+    if not is_element_off and not @is_connected() { return :failed }
+
     @file.write_at(output_offset(register), word.le_bytes()) catch _ { return :failed }
     if @is_connected() { :done } else { :failed }
   }
