@@ -2,13 +2,6 @@
 
 ## Open questions
 - **Should element-off go to a file that has lost its signature during a firing?** Rules 4 and 9 say yes, and rule 10 says no. It's sent, since the kiln behind the file may still be heating. So if some other file is copied over the controller's during a firing, its bytes 8 and 9 are zeroed.
-- **What does "no step faster than the rate" mean when the register moves in whole degrees?** It's read strictly: each change waits until the rate has paid for all of it, counted from the change before. So a late step is never caught up, and a ramp can take a little longer than planned.
-- **What should a hold be when the register can't store its temperature?** It's rounded toward where the ramp came from. `climb … to 1,220.7` holds at 1,220, and `cool … to 1,100.2` holds at 1,101.
-- **Should the controller have a watchdog?** The spec gives it none. So if the tool is killed outright, its computer sleeps or dies, or a write to the log hangs, the kiln stays at its last setpoint with the element on, and nothing watches it. So it does after a signal that the tool can't catch, such as SIGSTOP, SIGTTOU or SIGABRT. The tool's own progress lines bring on SIGTTOU if it ends up in the background of a terminal that has `stty tostop`, unless it was started after `trap '' TTOU`.
-- **Should a reading that never changes be a fault?** It isn't. A stuck reading is only noticed once the setpoint has moved away from it, so never during a hold or a pause. A time limit would notice it, but a steady kiln above 1,024 can fairly read the same whole degree for a long time.
-- **Should `check` refuse a `runaway` margin that's smaller than a step?** It doesn't. With a margin of 0.9, a healthy kiln aborts hours in, at 1,024, where the register starts to move by whole degrees.
-- **Should one bad reading abort?** It does, with no grace period. That includes a kiln that cools more slowly than its schedule, once it's beyond the `runaway` margin.
-- **Does resuming cover a restart of the tool?** No. A pause lasts within one run, and a new run begins at the first line.
 
 ## Rules that always hold
 1. Rounding never takes the setpoint past my hold temperature: not above it on a climb, and not below it on a cool.
@@ -25,12 +18,15 @@
 ## Other rules
 - A schedule begins with a climb, which starts at the kiln's own temperature. If the kiln is already past that hold, it starts at the hold, or aborts without heating if the gap is beyond the `runaway` margin.
 - A climb can't go down, and a cool can't go up. A ramp is also refused if the hold before it was rounded past its target, as with a climb to 1,220.7 and then a cool to 1,220.3.
+- Each change of setpoint waits until the rate has paid for all of it, counted from the change before. So a late step is never caught up, and a ramp can take a little longer than planned.
+- A hold that the register can't store is rounded toward where the ramp came from. `climb … to 1,220.7` holds at 1,220, and `cool … to 1,100.2` holds at 1,101.
 - A number is from 0 to 65,504, with at most one decimal place, and commas only between thousands. A rate is above 0. `#` starts a comment, which ends at any kind of line break, even a lone CR.
 - A hold is optional, and is written like `90s`, `20m` or `1h30m`. Its time starts when the setpoint arrives, and not when the kiln does. Times stop counting at about 36,000 years.
 - All four of a kiln's limits are required. `max_temperature` limits the setpoint, so the kiln itself may be up to `runaway` above it before an abort.
 - A sensor fault is any status but 0, a register that can't be read, or a reading that's infinite, not a number or below -60.
+- One bad reading aborts, with no grace period. That includes a kiln that cools more slowly than its schedule, once it's beyond the `runaway` margin.
 - A kiln is too hot when it's more than `runaway` above the setpoint, at the start, in a ramp, in a hold or in a pause. The log then says "element off, but the kiln may still be heating", and the warning to cut the power is the last line on standard error. If element-off isn't taken, the only warning is that the element may still be on.
-- A pause keeps the setpoint and the heat, and stops the schedule's clock.
+- A pause keeps the setpoint and the heat, and stops the schedule's clock. It lasts within one run, and a new run begins at the first line.
 - SIGTERM, SIGHUP, SIGPWR and every other signal that would end the tool, and can be caught, abort as Ctrl-C does. So does a write that the controller or the log doesn't take.
 - Element-off is tried five times, 200 ms apart, whatever signals arrive meanwhile. If none is taken, the log says so before it's closed.
 - A log never replaces an existing file. A controller that another run is firing is refused, and so is a file without the signature.

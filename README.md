@@ -22,6 +22,13 @@ Runs ramp-and-hold firing schedules on an invented kiln controller whose setpoin
 
 It exits with 0 if all went well, 1 if the schedule or the limits are refused, 2 for a wrong option or trouble with a file, 3 after an abort, and **4 if you have to cut the kiln's power**. That's when the controller didn't take element-off, or the firing aborted because the kiln was too hot. The tool can't see the relay, so a kiln that's slow to cool, or was hot to begin with, gets the same warning as one whose relay is stuck.
 
+## What it can't catch
+
+- **There's no watchdog.** If the tool is killed or frozen, its computer sleeps or dies, or its log hangs, the element stays on, at the last setpoint. After a kill, running the same command turns it off: it finds that the log exists, writes element-off and exits with 2. A frozen run still has the controller's lock, so kill it first.
+- SIGSTOP, SIGTTOU and SIGABRT can't be caught, and so leave the element on too. The progress lines bring on SIGTTOU in the background of a terminal that has `stty tostop`, unless the tool was started after `trap '' TTOU`.
+- **A stuck reading isn't noticed during a hold or a pause.** It only shows once the setpoint has moved away from it.
+- **A `runaway` margin that's smaller than a step aborts a sound kiln.** From 1,024 the register moves by whole degrees, so a margin of 0.9 aborts there. `check` accepts such a margin, but `simulate` shows the abort.
+
 ## The controller
 
 Its registers are 16-bit little-endian words in one file.
