@@ -57,7 +57,11 @@ pub fn fire(plan: Plan) -> Outcome {
   claim (result.abort is some(:too_hot(_, _))) == has_run_hot()
   claim before Journal.record(_, event) { event != :element_off or not has_run_hot() }
 
-  claim before check_for_runaway(_, _, limits) { limits.runaway == plan.limits.runaway }
+  claim before check_for_runaway(_, reading, limits) {
+    limits.runaway == plan.limits.runaway
+      and last controller.read_temperature returned latest
+      and reading == latest
+  }
 
   // Every setpoint is checked against a reading, and the element stays off until one has passed.
   claim never uses Controller.write except [Firing.step, controller.turn_on, controller.turn_off]
