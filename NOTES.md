@@ -1,12 +1,12 @@
 # Notes
 
 ## Open questions
-- **Should element-off go to a file that has lost its signature during a firing?** Rules 4 and 9 say yes, and rule 10 says no. It's sent, since the kiln behind the file may still be heating. So if some other file is copied over the controller's during a firing, its bytes 8 and 9 are zeroed.
+None.
 
 ## Rules that always hold
 1. Rounding never takes the setpoint past my hold temperature: not above it on a climb, and not below it on a cool.
 2. A ramp ends on the very register value that its hold uses.
-3. The setpoint never changes faster than the rate that I asked for.
+3. The setpoint never changes faster than the rate that I asked for, even after a wait.
 4. However a firing ends, the element is told to turn off before the log is closed.
 5. A sensor fault, or a temperature that runs away from the setpoint, ends the firing, even during a pause.
 6. A schedule that's beyond my kiln's limits is never fired.
@@ -14,6 +14,8 @@
 8. If a firing ends because the kiln is too hot, I'm told to cut the power, and the exit code is 4.
 9. Once `fire` has taken charge of a controller, it never exits of its own accord without telling the element to turn off.
 10. `fire` never writes to a controller that another run is firing, or to a file that isn't a controller. The one exception is element-off, for a file that was the controller when `fire` took charge of it.
+11. While the kiln is behind, the setpoint doesn't change, no hold's time counts and no segment ends.
+12. A kiln that stays behind for `max_wait` ends the firing, even during a pause.
 
 ## Other rules
 - A schedule begins with a climb, which starts at the kiln's own temperature. If the kiln is already past that hold, it starts at the hold, or aborts without heating if the gap is beyond the `runaway` margin.
@@ -21,11 +23,17 @@
 - Each change of setpoint waits until the rate has paid for all of it, counted from the change before. So a late step is never caught up, and a ramp can take a little longer than planned.
 - A hold that the register can't store is rounded toward where the ramp came from. `climb … to 1,220.7` holds at 1,220, and `cool … to 1,100.2` holds at 1,101.
 - A number is from 0 to 65,504, with at most one decimal place, and commas only between thousands. A rate is above 0. `#` starts a comment, which ends at any kind of line break, even a lone CR.
-- A hold is optional, and is written like `90s`, `20m` or `1h30m`. Its time starts when the setpoint arrives, and not when the kiln does. Times stop counting at about 36,000 years.
-- All four of a kiln's limits are required. `max_temperature` limits the setpoint, so the kiln itself may be up to `runaway` above it before an abort.
+- A hold is optional, and is written like `90s`, `20m` or `1h30m`. Its time starts when the setpoint has arrived and the kiln isn't behind. Times stop counting at about 36,000 years.
+- A kiln file needs `max_temperature`, `max_climb`, `max_cool` and `runaway`. `max_temperature` limits the setpoint, so the kiln itself may be up to `runaway` above it before an abort.
+- It may also have `lag` and `max_wait`, both or neither. `max_wait` is written like a hold. Both must be above 0, and `lag` below `runaway`, or the file is refused, naming the limits concerned.
+- The kiln is behind while its latest reading is more than `lag` below the setpoint in a climb or its hold, or more than `lag` above it in a cool or its hold. That's judged at every step, and as each segment begins. Without `lag`, it's never behind.
+- While it's behind, the schedule's clock stops, and the heat, the steps and their checks go on. The clock runs again from the step that finds it no longer behind, unless paused. Lost time is never made up.
+- The first time in each segment that it's behind, the log and the progress lines say `waiting for the kiln`. If that segment runs to its end, after any hold, they say `waited 0:07:01 for the kiln`, with its whole time behind, leaving pauses out, even if that leaves nothing. In the log, both have the event `wait`.
+- A step that finds the kiln still behind, after `max_wait` or longer without a break, aborts with `the kiln has stalled at 34.9, with the setpoint at 40.0`. Pauses count toward that. A sensor fault or a runaway at the same step comes first.
+- `full` in place of a rate stands for the kiln's `max_climb` or `max_cool`, and is shown as that rate everywhere. It's refused if that limit is 0, or if the kiln file has no `lag`.
 - A sensor fault is any status but 0, a register that can't be read, or a reading that's infinite, not a number or below -60.
-- One bad reading aborts, with no grace period. That includes a kiln that cools more slowly than its schedule, once it's beyond the `runaway` margin.
-- A kiln is too hot when it's more than `runaway` above the setpoint, at the start, in a ramp, in a hold or in a pause. The log then says "element off, but the kiln may still be heating", and the warning to cut the power is the last line on standard error. If element-off isn't taken, the only warning is that the element may still be on.
+- One bad reading aborts, with no grace period. Without `lag`, that includes a kiln that cools more slowly than its schedule, once it's beyond the `runaway` margin.
+- A kiln is too hot when it's more than `runaway` above the setpoint, at the start, in a ramp, in a hold or in a pause, or when it has stalled above the setpoint. The log then says "element off, but the kiln may still be heating", and the warning to cut the power is the last line on standard error. If element-off isn't taken, the only warning is that the element may still be on.
 - A pause keeps the setpoint and the heat, and stops the schedule's clock. It lasts within one run, and a new run begins at the first line.
 - SIGTERM, SIGHUP, SIGPWR and every other signal that would end the tool, and can be caught, abort as Ctrl-C does. So does a write that the controller or the log doesn't take.
 - Element-off is tried five times, 200 ms apart, whatever signals arrive meanwhile. If none is taken, the log says so before it's closed.
@@ -34,3 +42,4 @@
 - If the controller's file is removed, renamed or replaced during a firing, or loses its signature, the firing aborts. Element-off, and nothing else, is still sent to the file that was opened, but doesn't count as taken.
 - If standard error is stalled, the tool waits to give its last message. Element-off has been tried by then.
 - Progress lines are dropped or cut short if standard output is closed, or in `fire` if it stalls. The firing goes on, and its exit code is the same.
+- The simulated kiln rises and falls at up to twice its limits, or at `--climbs` and `--cools` degrees an hour, in faults too. Each takes a number as in the kiln file, which may be 0. After `--fault stuck-thermocouple`, the reading stays as it was at that moment, with a status of 0.
