@@ -32,7 +32,7 @@ pub fn Line.degrees(self, word: Str) -> Degrees {
 
 // Commas have to separate thousands, and a point has one digit after it. That keeps 600,5 from
 // being taken for 6,005, and 1.200 for 1.2.
-fn parse_degrees(word: Str) -> Degrees? {
+pub fn parse_degrees(word: Str) -> Degrees? {
   (whole, fraction) = word.cut('.')
   units = try whole.replace(",", "").parse_digits(10)
   if whole.contains(",") and whole != units.with_commas() { return none }

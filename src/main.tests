@@ -8,6 +8,8 @@ import server/scenarios {
 const studio: Str = embed "../examples/studio.kiln"
 const glaze: Str = embed "../examples/glaze.schedule"
 
+const basic_kiln = "max_temperature 1,300\nmax_climb 225\nmax_cool 112.5\nrunaway 40\n"
+
 const brief = "climb 225/h to 20.2 hold 2s\n"
 
 // A controller at 20 degrees, with its element off, that still has 1,220 from its last firing.
@@ -54,6 +56,15 @@ test "check says which file is wrong, and where" with scenarios {
     expect run_command("check glaze --kiln empty")
       == complaint(1, "empty: max_temperature is missing")
     expect run_command("check lost --kiln studio") == complaint(2, "lost: no such file or folder")
+  })
+}
+
+test "a kiln whose lag isn't below its runaway margin is refused" with scenarios {
+  with_tool(() => {
+    write_file("loose", "{basic_kiln}lag 40\nmax_wait 10m\n")
+    write_file("low", "climb 225/h to 50\n")
+    expect run_command("check low --kiln loose")
+      == complaint(1, "loose: lag has to be below runaway, but 40 isn't below 40")
   })
 }
 
