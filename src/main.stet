@@ -19,7 +19,7 @@ import ./plan { Plan }
 import ./progress { Progress }
 import ./report
 import ./schedule
-import ./simulation { Breakdown, Cue, Simulation }
+import ./simulation { Breakdown, Cue, Simulation, Speed }
 
 // So the claims of these two cover every write that the program makes to a controller.
 claim never uses Controller.write except [firing.fire, firing.turn_off]
@@ -43,6 +43,8 @@ data Simulate {
   pause_for: Span = 30m,  // how long that pause lasts
   fault: Breakdown?,      // what goes wrong
   fault_at: Span = 1h,    // when it does
+  climbs: Speed?,         // degrees an hour that the kiln can rise, in place of twice its limit
+  cools: Speed?,          // degrees an hour that it can fall, in place of twice its limit
 }
 
 data Fire {
@@ -55,7 +57,11 @@ Command is cli.Cli
 Check is cli.Cli { kiln as "--kiln FILE" }
 
 Simulate is cli.Cli {
-  kiln as "--kiln FILE", log as "--log FILE", fault as "--fault"
+  kiln as "--kiln FILE",
+  log as "--log FILE",
+  fault as "--fault",
+  climbs as "--climbs N",
+  cools as "--cools N"
 }
 
 Fire is cli.Cli {
@@ -90,7 +96,8 @@ fn run_simulation(checked: Plan, options: Simulate) -> Outcome {
 
   with Journal = LogFile.create(options.log.path(), "simulation"),
       Journal = Progress { period: 1h, patience: forever },
-      Controller, Operator = Simulation(checked.limits, cues) {
+      Controller, Operator =
+        Simulation(checked.limits, cues, climbs: options.climbs, cools: options.cools) {
     firing.fire(checked)
   }
 }

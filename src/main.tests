@@ -252,6 +252,38 @@ test "a kiln that's exactly at the margin is sound" with scenarios {
   })
 }
 
+test "without a lag, a kiln that can't keep up is a runaway" with scenarios {
+  abort = "aborted: the kiln is at 52.0, too far from the setpoint of 92.0\n"
+  shown = """
+     0:00:00  setpoint 20.0, kiln 20.0
+     0:00:00  element on
+     0:00:00  climb 225/h to 120
+     0:19:12  element off
+
+    """
+
+  with_tool(() => {
+    write_file("quick", "climb 225/h to 120 hold 5m\n")
+    write_file("basic", basic_kiln)
+    expect run_command("simulate quick --kiln basic --log out --climbs 100")
+      == CommandResult { exit_code: 3, stdout: "{shown} 0:19:12  {abort}", stderr: "kiln: {abort}" }
+  })
+}
+
+test "a simulated kiln's speed is a number as in the kiln file" with scenarios {
+  option = each("--climbs", "--cools")
+  with_tool(() => {
+    for word in ["0", "112.5", "1,200", "65504"] {
+      expect run_command("simulate brief --kiln studio --log {word} {option} {word}").exit_code == 0
+    }
+
+    for word in ["-1", "1.25", "1e3", "12,00", "65504.1", "100/h", "full"] {
+      ran = run_command("simulate brief --kiln studio --log out {option} {word}")
+      expect ran.exit_code == 2 and ran.stderr.contains(option) and read_file("out") is none
+    }
+  })
+}
+
 test "a log never replaces a file" with scenarios {
   with_tool(() => {
     expect run_command("simulate brief --kiln studio --log glaze")

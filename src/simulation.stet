@@ -2,11 +2,14 @@
 import half { F16 }
 import ./controller { Controller, Input, Output }
 import ./limits { Limits }
+import ./lines { parse_degrees, show }
 import ./operator { Operator, Request }
+import ./setpoint { Degrees }
 
 pub type Breakdown =
   | open_thermocouple
   | shorted_thermocouple
+  | stuck_thermocouple
   | stuck_relay
   | dead_element
   | unplugged
@@ -16,11 +19,26 @@ pub data Cue { at: Duration, happening: Happening }
 
 const room_temperature = 20.0
 
-// How much faster than its stated limits the kiln can really heat and cool.
+// How much faster than its stated limits the kiln can really heat and cool, unless it's given
+// speeds.
 const headroom = 2.0
 
+// Degrees an hour, written as in a kiln's limits.
+pub data Speed { degrees: Degrees }
+
+pub Speed is Shown {
+  fn text(self) -> Text { show(@degrees) }
+}
+
+pub Speed is FromText {
+  misfit = "must be a number from 0 to 65,504 with at most one decimal place"
+
+  fn read(text: Str) -> Speed? { Speed { degrees: try parse_degrees(text) } }
+}
+
 pub type Simulation {
-  limits: Limits,
+  climbs: F64,      // degrees an hour
+  cools: F64,       // degrees an hour
   cues: List<Cue>,  // those still to come, the latest first
   time: Duration = 0s,
   temperature: F64,
@@ -33,21 +51,31 @@ pub fn Simulation.new(
   limits: Limits,
   cues: [Cue],
   temperature: F64 = room_temperature,
+  climbs: Speed? = none,
+  cools: Speed? = none,
 ) -> Simulation {
-  Simulation { limits, cues: cues.sorted_by(cue => cue.at).reversed(), temperature }
+  Simulation {
+    climbs: top_speed(climbs, limits.max_climb),
+    cools: top_speed(cools, limits.max_cool),
+    cues: cues.sorted_by(cue => cue.at).reversed(),
+    temperature,
+  }
+}
+
+fn top_speed(given: Speed?, limit: Degrees) -> F64 {
+  if given is some(speed) { F64(speed.degrees) } else { headroom * F64(limit) }
 }
 
 // The kiln moves toward the setpoint as fast as it can, and never gets colder than the room.
 fn Simulation.run_until(edit self, time: Duration) {
   hours = (time - @time).float_seconds() / 3600.0
-  hottest = @temperature + headroom * F64(@limits.max_climb) * hours
-  coldest = max(
-    @temperature - headroom * F64(@limits.max_cool) * hours,
-    min(@temperature, room_temperature),
-  )
+  hottest = @temperature + @climbs * hours
+  coldest = max(@temperature - @cools * hours, min(@temperature, room_temperature))
 
   @time = time
-  @temperature = if @breakdown == :stuck_relay {
+  @temperature = if @breakdown == :stuck_thermocouple {
+    @temperature  // Nothing but the reading shows it, so the kiln may as well stand still.
+  } else if @breakdown == :stuck_relay {
     hottest
   } else if @breakdown == :dead_element or not @is_element_on {
     coldest

@@ -3,10 +3,15 @@ import ./setpoint { exact, round_down, to_half }
 const studio = Limits { max_temperature: 1300, max_climb: 300, max_cool: 150, runaway: 40 }
 
 // Sets the kiln to 200 degrees, and reads it after a while.
-fn temperature_after(time: Duration, breakdown: Breakdown?) -> F32 {
+fn temperature_after(
+  time: Duration,
+  breakdown: Breakdown?,
+  climbs: Speed? = none,
+  cools: Speed? = none,
+) -> F32 {
   var cues = List<Cue>()
   if breakdown is some(kind) { cues.push(Cue { at: 1h, happening: :break_down(kind) }) }
-  with Controller, Operator = Simulation(studio, cues) {
+  with Controller, Operator = Simulation(studio, cues, climbs: climbs, cools: cools) {
     controller.write_setpoint(round_down(exact(200)))
     controller.turn_on()
     _ = Operator.wait(time)
@@ -26,6 +31,19 @@ test "a breakdown shows in the temperature or the status" {
   expect temperature_after(66m, :open_thermocouple) fails :open_thermocouple
   expect temperature_after(66m, :shorted_thermocouple) fails :shorted_thermocouple
   expect temperature_after(66m, :unplugged) fails :read_failed
+}
+
+test "the kiln can be given its own speeds, which hold in a breakdown too" {
+  (slow, still) = (Speed { degrees: 100 }, Speed { degrees: 0 })
+  expect temperature_after(6m, none, climbs: slow) == 30.0
+  expect temperature_after(2h, none, climbs: still) == 20.0
+  expect temperature_after(3h, :stuck_relay, climbs: slow) == 320.0
+  expect temperature_after(66m, :dead_element, cools: slow) == 190.0
+  expect temperature_after(9h, :dead_element, cools: still) == 200.0
+}
+
+test "a stuck thermocouple keeps the reading that it had, and reports no fault" {
+  expect temperature_after(3h, :stuck_thermocouple, climbs: Speed { degrees: 100 }) == 120.0
 }
 
 test "a request cuts a wait short" {
