@@ -9,7 +9,7 @@ import ./journal { Abort, Event, Journal }
 import ./limits { Limits }
 import ./operator { Operator, Request }
 import ./plan { Plan }
-import ./ramp { Ramp, is_within_rate, overshoots }
+import ./ramp { Direction, Ramp, is_within_rate, overshoots }
 import ./schedule { Segment }
 import ./setpoint { Setpoint, exact, from_half, round_down, value, values_are_in_order }
 
@@ -24,12 +24,23 @@ pub data Outcome { abort: Abort?, is_element_off: Bool, is_log_saved: Bool }
 type Firing {
   limits: Limits,
   setpoint: Setpoint,
+  reading: Reading,
   now: Duration,
   stepped_at: Duration,
   is_paused: Bool = false,
 
-  // How long the setpoint has lasted, within the current ramp or hold, not counting pauses.
+  // How long the setpoint has lasted, within the current ramp or hold, not counting pauses or
+  // waits.
   kept_for: Duration = 0s,
+
+  // That of the current segment. There's none until the first has begun.
+  direction: Direction? = none,
+
+  // When the kiln fell behind, if it still is.
+  behind_since: Duration? = none,
+
+  // How long it's been behind in this segment, not counting pauses, if it has been at all.
+  waited: Duration? = none,
 }
   claim @stepped_at <= @now
 
@@ -176,6 +187,7 @@ fn run(plan: Plan) {
     firing.follow(segment)
     prove register_holds(firing.setpoint)
     if segment.hold > 0s { firing.hold(segment) }
+    if firing.waited is some(time) { log(:waited(time)) }
   }
 }
 
@@ -206,7 +218,7 @@ fn start(first: Ramp, limits: Limits) -> Firing {
 
   // The register may still hold an earlier firing's setpoint, so the element goes on second.
   now = Operator.now()
-  var firing = Firing { limits, setpoint, now, stepped_at: now }
+  var firing = Firing { limits, setpoint, reading, now, stepped_at: now }
   firing.step(setpoint)
   controller.turn_on()
   log(:element_on)
@@ -223,6 +235,9 @@ fn Firing.begin(edit self, segment: Segment) {
 
   log(:ramp(segment))
   @start_timing()  // Time spent in a hold doesn't pay for this ramp's first step.
+  @direction = segment.ramp.direction
+  @waited = none
+  @judge()
 }
 
 fn Firing.follow(edit self, segment: Segment) {
@@ -276,6 +291,9 @@ fn Firing.follow(edit self, segment: Segment) {
     prove has_clock_reached(@now.micros())
     @step(next.setpoint)
   }
+
+  // The ramp isn't over until the kiln has caught up.
+  if @behind_since is not none { @keep(0s) }
 }
 
 fn Firing.hold(edit self, segment: Segment) {
@@ -291,12 +309,13 @@ fn Firing.hold(edit self, segment: Segment) {
   @keep(segment.hold)
 }
 
-// Stays at the setpoint, watching the kiln, until it has lasted for `time`.
+// Stays at the setpoint, watching the kiln, until it has lasted for `time` and the schedule's clock
+// is running.
 fn Firing.keep(edit self, time: Duration) {
   claim (fails Abort.too_hot(_, _)) == has_run_hot()
   claim @setpoint == old @setpoint and Firing.start_timing never called
   claim before Controller.write(register, word) { is_rewrite(register, word, old @setpoint) }
-  claim if succeeds { @kept_for >= time and not @is_paused }
+  claim if succeeds { @kept_for >= time and @is_running() }
   claim if succeeds { writes_end_on(@setpoint) and is_timed_fairly(self, old self) }
   claim if succeeds { not has_gone_wrong() }
 
@@ -307,13 +326,16 @@ fn Firing.keep(edit self, time: Duration) {
 
     @read_clock()
     until_step = @stepped_at + step_period - @now
-    request = wait(if @is_paused { until_step } else { min(until_step, time - @kept_for) })
+    request = wait(if @is_running() { min(until_step, time - @kept_for) } else { until_step })
     @read_clock()
     if request is some(asked) { @obey(asked) }
-    if @kept_for >= time and not @is_paused { return }
+    if @kept_for >= time and @is_running() { return }
     @step_if_due()
   }
 }
+
+// The schedule's clock stops for a pause, and while the kiln is behind.
+fn Firing.is_running(self) -> Bool { not @is_paused and @behind_since is none }
 
 fn Firing.step_if_due(edit self) {
   claim @setpoint == old @setpoint
@@ -356,9 +378,35 @@ fn Firing.step(edit self, setpoint: Setpoint) {
   if is_change { @start_timing() } else { @read_clock() }
   @stepped_at = @now
 
-  reading = controller.read_temperature()
-  check_for_runaway(setpoint, reading, @limits)
-  log(:step(setpoint, reading))
+  @reading = controller.read_temperature()
+  check_for_runaway(setpoint, @reading, @limits)
+  log(:step(setpoint, @reading))
+  @judge()
+}
+
+// Starts or ends a wait for the kiln, by its latest reading.
+fn Firing.judge(edit self) {
+  is_behind = @is_behind()
+  if is_behind and @behind_since is none {
+    @behind_since = @now
+    if @waited is none {
+      @waited = 0s
+      log(:waiting)
+    }
+  } else if not is_behind and @behind_since is not none {
+    @read_clock()  // However long this step took, that time belongs to the wait.
+    @behind_since = none
+  }
+}
+
+fn Firing.is_behind(self) -> Bool {
+  waiting = @limits.waiting else return false
+  excess = value(@reading) - value(@setpoint)
+  match @direction {
+    some(:climb) => excess < -exact(waiting.lag)
+    some(:cool) => excess > exact(waiting.lag)
+    none => false
+  }
 }
 
 // The claims count a rate's wait and a hold from the clock reading that this takes.
@@ -372,7 +420,12 @@ fn Firing.start_timing(edit self) {
 // A clock that slipped back during a pause would otherwise get that time counted afterward.
 fn Firing.read_clock(edit self) {
   now = max(Operator.now(), @now)
-  if not @is_paused { @kept_for += now - @now }
+  if @is_running() {
+    @kept_for += now - @now
+  } else if not @is_paused and @waited is some(time) {
+    @waited = time + (now - @now)
+  }
+
   @now = now
 }
 

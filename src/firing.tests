@@ -1,6 +1,8 @@
 import half { F16 }
 import ./controller { Input, Output }
+import ./limits { Waiting }
 import ./plan
+import ./report
 import ./schedule
 import ./setpoint { to_half }
 import ./simulation { Breakdown, Cue, Happening, Simulation }
@@ -263,6 +265,113 @@ test "a paused firing still aborts" {
     expect fire_text(peak).abort is not none
     expect end_time() is some(end) and 1m <= end <= 66s
     expect_safe_ending()
+  }
+}
+
+const patient = Limits { ..studio, waiting: Waiting { lag: 2, max_wait: 10s } }
+
+// A kiln that follows a script, whatever its setpoint is. Each reading lasts from its time on.
+type Scripted { readings: List<(Duration, F64)> }
+
+Scripted is Controller {
+  fn read(self, register: Input) -> Controller.read {
+    if register == :status { return :word(0) }
+    now = Operator.now()
+    latest = @readings.last_where(reading => reading.0 <= now) else panic("a script starts at 0s")
+    :word(F16.from_f64(latest.1).bits())
+  }
+
+  fn write(self, _register: Output, _word: u16) -> Controller.write { :done }
+}
+
+// Fires a scripted kiln that has a lag of 2, and returns all that the log says of it, leaving out
+// the steps and element-on.
+fn story(text: Str, readings: List<(Duration, F64)>, cues: [Cue] = []) -> List<Text> {
+  with Operator = kiln_at(20.0, cues), Controller = Scripted { readings } {
+    _ = fire(plan.check(schedule.parse(text), patient))
+  }
+
+  expect_safe_ending()
+  Journal.record.calls
+    .filter(call => call.args.event is not :step(_, _) | :element_on)
+    .map(call => "{call.args.time} {report.describe(call.args.event)}")
+}
+
+test "a ramp stops while the kiln is more than the lag behind, and doesn't catch up" {
+  expect story("climb 3600/h to 105", [(0s, 100.0), (7.5s, 104.0)]) == [
+    "0s climb 3,600/h to 105",
+    "3s waiting for the kiln",
+    "10s waited 0:00:05 for the kiln",
+    "10s element off",
+    "10s finished",
+  ]
+
+  expect changes() == "100 at 0s, 101 at 1s, 102 at 2s, 103 at 3s, 104 at 9s, 105 at 10s"
+  expect Journal.record.calls.count(call => call.args.event is :step(_, _)) == 11
+}
+
+test "a hold, the next segment and the end all wait for the kiln to arrive" {
+  (rest, first) = each(
+    (" hold 1s", "8s hold at 103 for 0:00:01"),
+    ("\ncool 3600/h to 102", "8s waited 0:00:05 for the kiln"),
+    ("", "8s waited 0:00:05 for the kiln"),
+  )
+
+  expect story("climb 3600/h to 103{rest}", [(0s, 100.0), (7.5s, 101.0)])[1..3]
+    == ["3s waiting for the kiln", first]
+}
+
+test "a hold's time stops each time that the kiln falls behind, which is only announced once" {
+  readings = [(0s, 100.0), (2s, 97.0), (5s, 100.0), (6s, 97.0), (10s, 100.0)]
+  expect story("climb 1/h to 100 hold 5s", readings) == [
+    "0s climb 1/h to 100",
+    "0s hold at 100 for 0:00:05",
+    "2s waiting for the kiln",
+    "12s waited 0:00:07 for the kiln",
+    "12s element off",
+    "12s finished",
+  ]
+}
+
+test "a kiln that's ahead isn't waited for, until a segment begins that goes the other way" {
+  schedule_text = "climb 1/h to 100 hold 1.5s\ncool 1/h to 100 hold 2s\nclimb 1/h to 100"
+  expect story(schedule_text, [(0s, 103.0), (4s, 97.0), (9s, 100.0)]) == [
+    "0s climb 1/h to 100",
+    "0s hold at 100 for 0:00:01",
+    "1.5s cool 1/h to 100",
+    "1.5s waiting for the kiln",
+    "4s hold at 100 for 0:00:02",
+    "6s waited 0:00:02 for the kiln",
+    "6s climb 1/h to 100",
+    "6s waiting for the kiln",
+    "9s waited 0:00:03 for the kiln",
+    "9s element off",
+    "9s finished",
+  ]
+}
+
+test "a pause is left out of the time waited, and outlasts a kiln that catches up" {
+  (paused_at, waited, end) = each((4s, 2, 11s), (1s, 0, 12s))
+  cues = [ask(paused_at, :pause), ask(10s, :resume)]
+  told = story("climb 1/h to 100 hold 3s", [(0s, 100.0), (2s, 97.0), (6s, 100.0)], cues)
+  expect told.has("2s waiting for the kiln")
+  expect told.last_items(3)
+    == ["{end} waited 0:00:0{waited} for the kiln", "{end} element off", "{end} finished"]
+}
+
+test "the operator can stop a firing that's waiting" {
+  expect story("climb 3600/h to 105", [(0s, 100.0)], [ask(4.5s, :stop)])[1..]
+    == ["3s waiting for the kiln", "4.5s element off", "4.5s aborted: stopped by the operator"]
+}
+
+// The hold runs from 0.3s to 2s, and from 6.1s to 6.4s.
+test "the time that a slow step takes doesn't count toward a hold that's waiting" {
+  kiln = Scripted { readings: [(0s, 100.0), (2s, 97.0), (6s, 100.0)] }
+  with Operator = kiln_at(20.0), Controller = kiln, Journal = SlowLog {} {
+    expect fire(plan.check(schedule.parse("climb 1/h to 100 hold 2s"), patient)).abort is none
+    expect Journal.record.calls.any(
+      call => call.args.event == :waited(4.1s) and call.args.time == 6.4s
+    )
   }
 }
 

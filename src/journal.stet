@@ -17,6 +17,8 @@ pub type Event =
   | step(setpoint: Setpoint, reading: Reading)
   | paused
   | resumed
+  | waiting
+  | waited(Duration)
   | element_off
   | element_off_but_hot  // The controller took the command, but the relay may be stuck.
   | element_unknown      // The controller didn't take the command to turn it off.

@@ -43,6 +43,7 @@ fn row(time: Duration, event: Event) -> Text {
     :ramp(_) => "ramp"
     :hold(_) => "hold"
     :paused | :resumed => "operator"
+    :waiting | :waited(_) => "wait"
     :finished | :aborted(_) => "end"
   }
 

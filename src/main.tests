@@ -252,6 +252,57 @@ test "a kiln that's exactly at the margin is sound" with scenarios {
   })
 }
 
+// Simulates a schedule on the basic kiln, with a lag of 5 and a longest wait of 10 minutes.
+fn rehearse(schedule_text: Str, options: Str) -> CommandResult {
+  write_file("trial", schedule_text)
+  write_file("patient", "{basic_kiln}lag 5\nmax_wait 10m\n")
+  run_command("simulate trial --kiln patient --log out {options}")
+}
+
+test "a kiln that can't keep up is waited for" with scenarios {
+  shown = """
+     0:00:00  setpoint 20.0, kiln 20.0
+     0:00:00  element on
+     0:00:00  climb 225/h to 50
+     0:02:24  waiting for the kiln
+     0:15:01  hold at 50 for 0:05:00
+     0:20:01  waited 0:07:01 for the kiln
+     0:20:01  element off
+     0:20:01  finished
+
+    """
+
+  with_tool(() => {
+    expect rehearse("climb 225/h to 50 hold 5m\n", "--climbs 100")
+      == CommandResult { stdout: shown }
+    expect read_file("out") is some(log)
+      and log.lines().filter(line => line.contains("wait")) == [
+        `144.000000,wait,,,,"waiting for the kiln"`,
+        `1201.000000,wait,,,,"waited 0:07:01 for the kiln"`,
+      ]
+  })
+}
+
+test "a runaway still ends a firing that's waiting" with scenarios {
+  abort = "aborted: the kiln is at 59.9, too far from the setpoint of 100.0\n"
+  shown = """
+     0:00:00  setpoint 20.0, kiln 20.0
+     0:00:00  element on
+     0:00:00  climb 225/h to 100
+     0:21:20  hold at 100 for 0:05:00
+     0:23:13  waiting for the kiln
+     0:31:37  element off
+
+    """
+
+  with_tool(() => {
+    expect rehearse(
+      "climb 225/h to 100 hold 5m\n",
+      "--fault dead-element --fault-at 22m --cools 250",
+    ) == CommandResult { exit_code: 3, stdout: "{shown} 0:31:37  {abort}", stderr: "kiln: {abort}" }
+  })
+}
+
 test "without a lag, a kiln that can't keep up is a runaway" with scenarios {
   abort = "aborted: the kiln is at 52.0, too far from the setpoint of 92.0\n"
   shown = """

@@ -43,6 +43,8 @@ pub fn describe(event: Event) -> Text {
     :step(setpoint, reading) => "setpoint {rounded(setpoint)}, kiln {rounded(reading)}"
     :paused => "paused"
     :resumed => "resumed"
+    :waiting => "waiting for the kiln"
+    :waited(time) => "waited {clock(time)} for the kiln"
     :element_off => "element off"
     :element_off_but_hot => "element off, but the kiln may still be heating"
     :element_unknown => "the element may still be on"
