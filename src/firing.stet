@@ -54,8 +54,8 @@ pub fn fire(plan: Plan) -> Outcome {
   claim before Controller.write(_, _) { Journal.close never called }
   claim result.is_element_off == last Controller.write returned :done
 
-  // After a sensor fault, a runaway, a lost write or row, or a request to stop, element-off is all
-  // that's written, and nothing is logged or waited for until it has been.
+  // After a sensor fault, a runaway, a stall, a lost write or row, or a request to stop,
+  // element-off is all that's written, and nothing is logged or waited for until it has been.
   claim if is_kiln_unsafe() { result.abort is not none }
   claim before Controller.write(register, word) {
     not has_gone_wrong() or (register == :element and word == 0)
@@ -65,7 +65,7 @@ pub fn fire(plan: Plan) -> Outcome {
   claim before Operator.wait(_) { not has_gone_wrong() or Controller.write(:element, 0) called }
 
   // The relay may be stuck, so a kiln that's too hot is reported, and never logged as simply off.
-  claim (result.abort is some(:too_hot(_, _))) == has_run_hot()
+  claim (result.abort is some(:too_hot(_, _, _))) == has_run_hot()
   claim before Journal.record(_, event) { event != :element_off or not has_run_hot() }
 
   claim before check_for_runaway(_, reading, limits) {
@@ -148,14 +148,14 @@ pub fn fire(plan: Plan) -> Outcome {
 
 // No reading can tell a stuck relay from a kiln that's slow to cool, or was hot to begin with.
 table element_event(is_element_off: Bool, abort: Abort?) -> Event {
-  false | _                    => :element_unknown
-  true  | some(:too_hot(_, _)) => :element_off_but_hot
-  true  | _                    => :element_off
+  false | _                       => :element_unknown
+  true  | some(:too_hot(_, _, _)) => :element_off_but_hot
+  true  | _                       => :element_off
 }
 
 fn run(plan: Plan) {
   claim Journal.close never called
-  claim (fails Abort.too_hot(_, _)) == has_run_hot()
+  claim (fails Abort.too_hot(_, _, _)) == has_run_hot()
   claim if succeeds { not has_gone_wrong() and has_asked_in_every_segment() }
   claim if succeeds {
     Firing.begin.calls.size == plan.segments.size and is_segment_over(plan)
@@ -194,7 +194,7 @@ fn run(plan: Plan) {
 // The first ramp begins at the kiln's own temperature, or at its hold if the kiln is warmer.
 fn start(first: Ramp, limits: Limits) -> Firing {
   proved require first.direction == :climb
-  claim (fails Abort.too_hot(_, _)) == has_run_hot()
+  claim (fails Abort.too_hot(_, _, _)) == has_run_hot()
   claim if succeeds { has_clock_reached(result.now.micros()) }
   claim if succeeds {
     not overshoots(first, result.setpoint) and register_holds(result.setpoint)
@@ -242,7 +242,7 @@ fn Firing.begin(edit self, segment: Segment) {
 
 fn Firing.follow(edit self, segment: Segment) {
   proved require not overshoots(segment.ramp, @setpoint) and @kept_for == 0s
-  claim (fails Abort.too_hot(_, _)) == has_run_hot()
+  claim (fails Abort.too_hot(_, _, _)) == has_run_hot()
   claim if succeeds { not has_gone_wrong() and Operator.wait called }
   claim before Controller.write(register, word) {
     not has_gone_wrong()
@@ -298,7 +298,7 @@ fn Firing.follow(edit self, segment: Segment) {
 
 fn Firing.hold(edit self, segment: Segment) {
   proved require @setpoint == segment.ramp.hold_setpoint()
-  claim (fails Abort.too_hot(_, _)) == has_run_hot()
+  claim (fails Abort.too_hot(_, _, _)) == has_run_hot()
   claim if succeeds { not has_gone_wrong() }
   claim before Controller.write(register, word) { is_rewrite(register, word, old @setpoint) }
   claim @setpoint == old @setpoint and Firing.start_timing never called
@@ -312,7 +312,7 @@ fn Firing.hold(edit self, segment: Segment) {
 // Stays at the setpoint, watching the kiln, until it has lasted for `time` and the schedule's clock
 // is running.
 fn Firing.keep(edit self, time: Duration) {
-  claim (fails Abort.too_hot(_, _)) == has_run_hot()
+  claim (fails Abort.too_hot(_, _, _)) == has_run_hot()
   claim @setpoint == old @setpoint and Firing.start_timing never called
   claim before Controller.write(register, word) { is_rewrite(register, word, old @setpoint) }
   claim if succeeds { @kept_for >= time and @is_running() }
@@ -359,7 +359,7 @@ fn Firing.obey(edit self, request: Request) {
 
 // Writes a setpoint, and reads back the thermocouple.
 fn Firing.step(edit self, setpoint: Setpoint) {
-  claim (fails Abort.too_hot(_, _)) == has_run_hot()
+  claim (fails Abort.too_hot(_, _, _)) == has_run_hot()
   claim if succeeds { @setpoint == setpoint and register_holds(setpoint) }
   claim if succeeds { is_timed_fairly(self, old self) }
   claim if setpoint == old @setpoint { Firing.start_timing never called }
@@ -380,6 +380,7 @@ fn Firing.step(edit self, setpoint: Setpoint) {
 
   @reading = controller.read_temperature()
   check_for_runaway(setpoint, @reading, @limits)
+  @check_for_stall()
   log(:step(setpoint, @reading))
   @judge()
 }
@@ -431,8 +432,18 @@ fn Firing.read_clock(edit self) {
 
 fn check_for_runaway(setpoint: Setpoint, reading: Reading, limits: Limits) {
   excess = value(reading) - value(setpoint)
-  if excess > exact(limits.runaway) { fail Abort.too_hot(setpoint, reading) }
-  if excess < -exact(limits.runaway) { fail Abort.too_cold(setpoint, reading) }
+  if excess > exact(limits.runaway) { fail Abort.too_hot(:runaway, setpoint, reading) }
+  if excess < -exact(limits.runaway) { fail Abort.too_cold(:runaway, setpoint, reading) }
+}
+
+// Waiting mustn't hide a worn element or a stuck reading. This goes by the real clock, so that a
+// pause can't either.
+fn Firing.check_for_stall(self) {
+  waiting = @limits.waiting else return
+  since = @behind_since else return
+  if not @is_behind() or @now - since < waiting.max_wait { return }
+  if @reading > @setpoint { fail Abort.too_hot(:stall, @setpoint, @reading) }
+  fail Abort.too_cold(:stall, @setpoint, @reading)
 }
 
 // This asks the operator even if the time is already up, so that a late firing can be stopped too.

@@ -115,7 +115,7 @@ test "a kiln that's a little past the first hold starts at that hold"
 
 test "a kiln that's far past the first hold is never turned on"
     with Controller, Operator = kiln_at(521.0) {
-  expect fire_text("climb 100/h to 510").abort is some(:too_hot(_, _))
+  expect fire_text("climb 100/h to 510").abort is some(:too_hot(_, _, _))
   expect Controller.write.calls.size == 1
   expect_safe_ending()
 }
@@ -157,8 +157,11 @@ test "the kiln is still watched through segments that are over as soon as they'r
 // The simulated kiln drifts by 2 degrees a second, so it's just at the margin after 5 seconds.
 test "a runaway in either direction aborts as soon as it's beyond the margin" {
   (breakdown, abort) = each(
-    (Breakdown.stuck_relay, Abort.too_hot(round_down(exact(600)), round_down(exact(612)))),
-    (:dead_element, :too_cold(round_down(exact(600)), round_down(exact(588)))),
+    (
+      Breakdown.stuck_relay,
+      Abort.too_hot(:runaway, round_down(exact(600)), round_down(exact(612))),
+    ),
+    (:dead_element, :too_cold(:runaway, round_down(exact(600)), round_down(exact(588)))),
   )
   with Controller, Operator = kiln_at(600.0, [Cue { at: 2s, happening: :break_down(breakdown) }]) {
     expect fire_text("climb 100/h to 600 hold 1m").abort == abort
@@ -373,6 +376,38 @@ test "the time that a slow step takes doesn't count toward a hold that's waiting
       call => call.args.event == :waited(4.1s) and call.args.time == 6.4s
     )
   }
+}
+
+test "a kiln that stays behind is given up on after the longest wait, paused or not" {
+  cues: List<Cue> = each([], [ask(1s, :pause)], [ask(4s, :pause), ask(9s, :resume)])
+  expect story("climb 1/h to 100 hold 1h", [(0s, 100.0), (2s, 97.0)], cues).last_items(2)
+    == ["12s element off", "12s aborted: the kiln has stalled at 97.0, with the setpoint at 100.0"]
+}
+
+// The wait begins with the segment, between two steps.
+test "a kiln that stalls above its setpoint is too hot" {
+  expect story("climb 1/h to 100 hold 1.5s\ncool 1/h to 99", [(0s, 103.0)]).last_items(3) == [
+    "1.5s waiting for the kiln",
+    "12s element off, but the kiln may still be heating",
+    "12s aborted: the kiln has stalled at 103.0, with the setpoint at 100.0",
+  ]
+}
+
+test "a kiln that catches up at the last step gets the whole of the longest wait again" {
+  readings = [(0s, 100.0), (2s, 97.0), (12s, 98.0), (13s, 97.0), (23s, 98.0)]
+  expect story("climb 1/h to 100 hold 5s", readings).last_items(3)
+    == ["25s waited 0:00:20 for the kiln", "25s element off", "25s finished"]
+}
+
+test "a sensor fault or a runaway comes before a stall at the same step" {
+  (reading, reason) = each(
+    (F64.infinity(), "the thermocouple's reading is impossible"),
+    (-100.0, "the thermocouple's reading is impossible"),
+    (89.0, "the kiln is at 89.0, too far from the setpoint of 100.0"),
+  )
+
+  expect story("climb 1/h to 100 hold 1h", [(0s, 100.0), (2s, 97.0), (12s, reading)]).last()
+    == "12s aborted: {reason}"
 }
 
 type Millis = Int where 0 <= it <= 3000

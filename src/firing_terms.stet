@@ -7,14 +7,18 @@ spec fn setpoint_in(word: u16) -> Setpoint? {
 }
 
 spec fn is_kiln_unsafe() -> Bool {
-  controller.read_temperature failed or check_for_runaway failed
+  controller.read_temperature failed or check_for_runaway failed or Firing.check_for_stall failed
 }
 
-// Whether a reading was more than the runaway margin above its setpoint.
+// Whether a reading was more than the runaway margin above its setpoint, or the kiln stalled above
+// it.
 spec fn has_run_hot() -> Bool {
-  any check_for_runaway(setpoint, reading, limits) failed _ {
+  (any check_for_runaway(setpoint, reading, limits) failed _ {
     value(reading) - value(setpoint) > exact(limits.runaway)
-  }
+  })
+    or any Firing.check_for_stall(firing) failed _ {
+      value(firing.reading) > value(firing.setpoint)
+    }
 }
 
 spec fn has_gone_wrong() -> Bool {

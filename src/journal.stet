@@ -3,10 +3,15 @@ import ./controller { Fault, Reading }
 import ./schedule { Segment }
 import ./setpoint { Setpoint }
 
+// How a kiln turned out to be too hot or too cold.
+pub type Cause =
+  | runaway  // It's beyond the margin.
+  | stall    // It's been behind for as long as a firing may wait.
+
 pub type Abort =
   | fault(Fault)
-  | too_hot(setpoint: Setpoint, reading: Reading)
-  | too_cold(setpoint: Setpoint, reading: Reading)
+  | too_hot(cause: Cause, setpoint: Setpoint, reading: Reading)
+  | too_cold(cause: Cause, setpoint: Setpoint, reading: Reading)
   | stopped
   | log_failed
 

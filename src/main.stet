@@ -131,7 +131,7 @@ const element_warning = "THE ELEMENT MAY STILL BE ON. Cut the kiln's power."
 
 // Reports all that went wrong. The exit code is that of the worst, which comes last.
 fn conclude(outcome: Outcome) -> u8 {
-  claim (result == 4) == (not outcome.is_element_off or outcome.abort is some(:too_hot(_, _)))
+  claim (result == 4) == (not outcome.is_element_off or outcome.abort is some(:too_hot(_, _, _)))
   claim (result == 0) == (outcome.abort is none and outcome.is_element_off and outcome.is_log_saved)
 
   var exit_code: u8 = 0
@@ -142,7 +142,7 @@ fn conclude(outcome: Outcome) -> u8 {
 
   if not outcome.is_element_off {
     exit_code = complain(4, element_warning)
-  } else if outcome.abort is some(:too_hot(_, _)) {
+  } else if outcome.abort is some(:too_hot(_, _, _)) {
     exit_code = complain(4, "THE KILN MAY STILL BE HEATING. Cut the kiln's power.")
   }
 
@@ -172,7 +172,7 @@ fn complain(exit_code: u8, message: Str) -> u8 {
 
 fn main() -> u8 {
   // Nobody walks away from a kiln that's too hot, whatever else has gone wrong.
-  claim not firing.fire returned Outcome { abort: some(:too_hot(_, _)), .. }
+  claim not firing.fire returned Outcome { abort: some(:too_hot(_, _, _)), .. }
     or (result == 4
       and last complain(_, message) returned _
       and message.ends_with("Cut the kiln's power."))

@@ -283,6 +283,49 @@ test "a kiln that can't keep up is waited for" with scenarios {
   })
 }
 
+test "a stuck thermocouple is given up on, even during a pause" with scenarios {
+  abort = "aborted: the kiln has stalled at 34.9, with the setpoint at 40.0\n"
+  shown = """
+     0:00:00  setpoint 20.0, kiln 20.0
+     0:00:00  element on
+     0:00:00  climb 225/h to 100
+     0:05:20  waiting for the kiln
+     0:10:00  paused
+     0:15:20  element off
+
+    """
+
+  with_tool(() => {
+    expect rehearse(
+      "climb 225/h to 100\n",
+      "--fault stuck-thermocouple --fault-at 4m --pause-at 10m",
+    ) == CommandResult { exit_code: 3, stdout: "{shown} 0:15:20  {abort}", stderr: "kiln: {abort}" }
+  })
+}
+
+test "a kiln that stalls in a cool gets the warning" with scenarios {
+  abort = "aborted: the kiln has stalled at 50.0, with the setpoint at 45.0\n"
+  shown = """
+     0:00:00  setpoint 20.0, kiln 20.0
+     0:00:00  element on
+     0:00:00  climb 225/h to 50
+     0:08:00  hold at 50 for 0:01:00
+     0:09:00  cool 112.5/h to 30
+     0:11:41  waiting for the kiln
+     0:21:41  element off, but the kiln may still be heating
+
+    """
+
+  with_tool(() => {
+    expect rehearse("climb 225/h to 50 hold 1m\ncool 112.5/h to 30\n", "--cools 0")
+      == CommandResult {
+        exit_code: 4,
+        stdout: "{shown} 0:21:41  {abort}",
+        stderr: "kiln: {abort}{heating_warning}",
+      }
+  })
+}
+
 test "a runaway still ends a firing that's waiting" with scenarios {
   abort = "aborted: the kiln is at 59.9, too far from the setpoint of 100.0\n"
   shown = """
