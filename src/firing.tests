@@ -27,7 +27,7 @@ fn kiln_at(temperature: F64, cues: [Cue] = []) -> Simulation {
 
 fn ask(at: Duration, request: Request) -> Cue { Cue { at, happening: :ask(request) } }
 
-fn fire_text(text: Str) -> Outcome { fire(plan.check(schedule.parse(text), studio)) }
+fn fire_text(text: Str) -> Outcome { fire(plan.check(schedule.parse(text, studio), studio)) }
 
 // Each change of setpoint that the log has, with its time.
 fn changes() -> Text {
@@ -291,7 +291,7 @@ Scripted is Controller {
 // the steps and element-on.
 fn story(text: Str, readings: List<(Duration, F64)>, cues: [Cue] = []) -> List<Text> {
   with Operator = kiln_at(20.0, cues), Controller = Scripted { readings } {
-    _ = fire(plan.check(schedule.parse(text), patient))
+    _ = fire(plan.check(schedule.parse(text, patient), patient))
   }
 
   expect_safe_ending()
@@ -371,7 +371,8 @@ test "the operator can stop a firing that's waiting" {
 test "the time that a slow step takes doesn't count toward a hold that's waiting" {
   kiln = Scripted { readings: [(0s, 100.0), (2s, 97.0), (6s, 100.0)] }
   with Operator = kiln_at(20.0), Controller = kiln, Journal = SlowLog {} {
-    expect fire(plan.check(schedule.parse("climb 1/h to 100 hold 2s"), patient)).abort is none
+    expect fire(plan.check(schedule.parse("climb 1/h to 100 hold 2s", patient), patient)).abort
+      is none
     expect Journal.record.calls.any(
       call => call.args.event == :waited(4.1s) and call.args.time == 6.4s
     )
@@ -499,7 +500,7 @@ test "no change overshoots, beats its rate or cuts a hold short, however unstead
     previous = leg.target
   }
 
-  checked = plan.check(schedule.parse(text), studio) catch mistake {
+  checked = plan.check(schedule.parse(text, studio), studio) catch mistake {
     expect mistake.message.ends_with("the register has no value between them")
     return
   }

@@ -80,7 +80,7 @@ fn load_plan(schedule_file: cli.File, kiln_file: cli.File) -> Plan {
   schedule_text = io.read_text(schedule_file.path())
   kiln_text = io.read_text(kiln_file.path())
   kiln = limits.parse(kiln_text) catch e { fail refusal(kiln_file, e) }
-  plan.check(schedule.parse(schedule_text), kiln) catch e { fail refusal(schedule_file, e) }
+  plan.check(schedule.parse(schedule_text, kiln), kiln) catch e { fail refusal(schedule_file, e) }
 }
 
 fn run_simulation(checked: Plan, options: Simulate) -> Outcome {

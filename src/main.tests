@@ -9,6 +9,7 @@ const studio: Str = embed "../examples/studio.kiln"
 const glaze: Str = embed "../examples/glaze.schedule"
 
 const basic_kiln = "max_temperature 1,300\nmax_climb 225\nmax_cool 112.5\nrunaway 40\n"
+const patient_kiln = "{basic_kiln}lag 5\nmax_wait 10m\n"
 
 const brief = "climb 225/h to 20.2 hold 2s\n"
 
@@ -65,6 +66,24 @@ test "a kiln whose lag isn't below its runaway margin is refused" with scenarios
     write_file("low", "climb 225/h to 50\n")
     expect run_command("check low --kiln loose")
       == complaint(1, "loose: lag has to be below runaway, but 40 isn't below 40")
+  })
+}
+
+test "check times full at the kiln's limit, and refuses it without a lag" with scenarios {
+  timetable = """
+    segment            holds at  register     ramp     hold     ends
+    climb 225/h to 50        50    0x5240  0:08:00  0:00:00  0:08:00
+    The schedule is within the kiln's limits. Times assume a start at 20 degrees.
+
+    """
+
+  with_tool(() => {
+    write_file("fast", "climb full to 50\n")
+    write_file("basic", basic_kiln)
+    write_file("patient", patient_kiln)
+    expect run_command("check fast --kiln patient") == CommandResult { stdout: timetable }
+    expect run_command("check fast --kiln basic")
+      == complaint(1, `fast:1: "full" can't be used, as the kiln file has no lag`)
   })
 }
 
@@ -252,10 +271,9 @@ test "a kiln that's exactly at the margin is sound" with scenarios {
   })
 }
 
-// Simulates a schedule on the basic kiln, with a lag of 5 and a longest wait of 10 minutes.
 fn rehearse(schedule_text: Str, options: Str) -> CommandResult {
   write_file("trial", schedule_text)
-  write_file("patient", "{basic_kiln}lag 5\nmax_wait 10m\n")
+  write_file("patient", patient_kiln)
   run_command("simulate trial --kiln patient --log out {options}")
 }
 
@@ -280,6 +298,33 @@ test "a kiln that can't keep up is waited for" with scenarios {
         `144.000000,wait,,,,"waiting for the kiln"`,
         `1201.000000,wait,,,,"waited 0:07:01 for the kiln"`,
       ]
+  })
+}
+
+test "full is shown as the kiln's limit, and each segment has its own wait" with scenarios {
+  shown = """
+     0:00:00  setpoint 20.0, kiln 20.0
+     0:00:00  element on
+     0:00:00  climb 225/h to 60
+     0:02:24  waiting for the kiln
+     0:10:00  paused
+     0:12:00  resumed
+     0:21:01  waited 0:08:21 for the kiln
+     0:21:01  cool 112.5/h to 40
+     0:27:14  waiting for the kiln
+     0:37:15  waited 0:05:34 for the kiln
+     0:37:15  cool 22.5/h to 39
+     0:39:55  hold at 39 for 0:01:00
+     0:40:55  element off
+     0:40:55  finished
+
+    """
+
+  with_tool(() => {
+    expect rehearse(
+      "climb full to 60\ncool full to 40\ncool 22.5/h to 39 hold 1m\n",
+      "--climbs 100 --cools 50 --pause-at 10m --pause-for 2m",
+    ) == CommandResult { stdout: shown }
   })
 }
 

@@ -3,7 +3,7 @@ import ./schedule
 const studio = Limits { max_temperature: 1300, max_climb: 300, max_cool: 150, runaway: 40 }
 
 fn complaint(text: Str) -> Text {
-  _ = check(schedule.parse(text), studio) catch mistake {
+  _ = check(schedule.parse(text, studio), studio) catch mistake {
     return "{mistake.line_number else 0}: {mistake.message}"
   }
 

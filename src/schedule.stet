@@ -1,40 +1,63 @@
 // Reads a schedule, which has a line such as `climb 100/h to 600 hold 20m` for each segment.
 import time
+import ./limits { Limits }
 import ./lines { Line }
 import ./ramp { Direction, Ramp, Rate }
 
 // A ramp, and the hold that follows it.
 pub data Segment { line_number: Int, ramp: Ramp, hold: Duration }
 
-pub fn parse(text: Str) -> List<Segment> { lines.split(text).map(line => parse_segment(line)) }
+// The limits only say what a rate of `full` stands for. `plan.check` holds a schedule to them.
+pub fn parse(text: Str, limits: Limits) -> List<Segment> {
+  lines.split(text).map(line => parse_segment(line, limits))
+}
 
-fn parse_segment(line: Line) -> Segment {
+fn parse_segment(line: Line, limits: Limits) -> Segment {
   match line.words {
     [verb, rate, "to", target] => Segment {
       line_number: line.number,
-      ramp: parse_ramp(line, verb, rate, target),
+      ramp: parse_ramp(line, verb, rate, target, limits),
       hold: 0s,
     }
     [verb, rate, "to", target, "hold", hold] => Segment {
       line_number: line.number,
-      ramp: parse_ramp(line, verb, rate, target),
+      ramp: parse_ramp(line, verb, rate, target, limits),
       hold: parse_hold(line, hold),
     }
     else => fail line.mistake("expected a line like \"climb 100/h to 600 hold 20m\"")
   }
 }
 
-fn parse_ramp(line: Line, verb: Str, rate: Str, target: Str) -> Ramp {
+fn parse_ramp(line: Line, verb: Str, rate: Str, target: Str, limits: Limits) -> Ramp {
   direction = Direction.from_name(verb)
     else fail line.mistake("expected \"climb\" or \"cool\", but found \"{verb}\"")
-  per_hour = rate.strip_suffix("/h")
-    else fail line.mistake("expected a rate like 100/h, but found \"{rate}\"")
 
   Ramp {
     direction,
-    rate: Rate.of(line.degrees(per_hour)) else fail line.mistake("a rate has to be above 0"),
+    rate: if rate == "full" { full_rate(line, direction, limits) } else { parse_rate(line, rate) },
     target: line.degrees(target),
   }
+}
+
+fn parse_rate(line: Line, word: Str) -> Rate {
+  per_hour = word.strip_suffix("/h")
+    else fail line.mistake("expected a rate like 100/h, but found \"{word}\"")
+  Rate.of(line.degrees(per_hour)) else fail line.mistake("a rate has to be above 0")
+}
+
+// No kiln keeps to its limit all the way, so this needs a firing that waits for it.
+fn full_rate(line: Line, direction: Direction, limits: Limits) -> Rate {
+  if limits.waiting is none {
+    fail line.mistake("\"full\" can't be used, as the kiln file has no lag")
+  }
+
+  limit = match direction {
+    :climb => limits.max_climb
+    :cool => limits.max_cool
+  }
+
+  Rate.of(limit)
+    else fail line.mistake("\"full\" can't be used, as the kiln's max_{direction.name} is 0")
 }
 
 fn parse_hold(line: Line, word: Str) -> Duration {

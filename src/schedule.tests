@@ -1,10 +1,15 @@
-fn complaint(text: Str) -> Text {
-  _ = parse(text) catch mistake { return "{mistake.line_number else 0}: {mistake.message}" }
+import ./limits { Waiting }
+
+const basic = Limits { max_temperature: 1300, max_climb: 300, max_cool: 112.5, runaway: 40 }
+const patient = Limits { ..basic, waiting: Waiting { lag: 5, max_wait: 10m } }
+
+fn complaint(text: Str, limits: Limits = basic) -> Text {
+  _ = parse(text, limits) catch mistake { return "{mistake.line_number else 0}: {mistake.message}" }
   "accepted"
 }
 
 test "a schedule is a list of ramps, each with an optional hold" {
-  expect parse("# glaze\nclimb 100/h to 1,220.5 hold 1h30m\ncool 7.5/h to 800\n") == [
+  expect parse("# glaze\nclimb 100/h to 1,220.5 hold 1h30m\ncool 7.5/h to 800\n", basic) == [
     Segment {
       line_number: 2,
       ramp: Ramp { direction: :climb, rate: 100, target: 1220.5 },
@@ -17,7 +22,22 @@ test "a schedule is a list of ramps, each with an optional hold" {
 // Some editors write a CR alone, and some write U+2028 for Shift-Return.
 test "a comment doesn't swallow the segment on the next line" {
   ending = each("\r", "\u{2028}")
-  expect parse("climb 333/h to 804 # fuse{ending}cool 55/h to 427 # anneal{ending}").size == 2
+  expect parse("climb 333/h to 804 # fuse{ending}cool 55/h to 427 # anneal{ending}", basic).size
+    == 2
+}
+
+test "full stands for the kiln's limit in that direction" {
+  expect parse("climb full to 804\ncool full to 482 hold 1h", patient)
+    == parse("climb 300/h to 804\ncool 112.5/h to 482 hold 1h", patient)
+}
+
+test "full needs a lag, and a limit above 0" {
+  text = "climb full to 804\ncool full to 482"
+  expect complaint(text) == `1: "full" can't be used, as the kiln file has no lag`
+  expect complaint(text, Limits { ..patient, max_climb: 0 })
+    == `1: "full" can't be used, as the kiln's max_climb is 0`
+  expect complaint(text, Limits { ..patient, max_cool: 0 })
+    == `2: "full" can't be used, as the kiln's max_cool is 0`
 }
 
 type Seconds = Int where 0 <= it <= 1_000_000_000
@@ -25,7 +45,8 @@ type Seconds = Int where 0 <= it <= 1_000_000_000
 test "any ramp and hold read back as they're written" (ramp: Ramp, seconds: Seconds) {
   move = "{ramp.direction.name} {lines.show(ramp.rate)}/h to {lines.show(ramp.target)}"
   hold = "{seconds / 3600}h{seconds / 60 % 60}m{seconds % 60}s"
-  expect parse("{move} hold {hold}") == [Segment { line_number: 1, ramp, hold: seconds * 1s }]
+  expect parse("{move} hold {hold}", basic)
+    == [Segment { line_number: 1, ramp, hold: seconds * 1s }]
 }
 
 test complaint {
