@@ -5,8 +5,11 @@ import server/scenarios {
   start_command, wait, write_file,
 }
 
-const studio: Str = embed "../examples/studio.kiln"
+const example_kiln: Str = embed "../examples/studio.kiln"
 const glaze: Str = embed "../examples/glaze.schedule"
+
+// The example kiln without its lag, so that nothing waits.
+const studio = "max_temperature 1,300\nmax_climb 300\nmax_cool 150\nrunaway 40\n"
 
 const basic_kiln = "max_temperature 1,300\nmax_climb 225\nmax_cool 112.5\nrunaway 40\n"
 const patient_kiln = "{basic_kiln}lag 5\nmax_wait 10m\n"
@@ -21,6 +24,7 @@ const abandoned: [u8] = ['K', 'C', 0, 0, 0x00, 0x4D, 0x02, 0x4D, 1, 0]
 
 fn with_tool(scene: fn()) {
   files: [(Str, [u8])] = [
+    ("example", example_kiln),
     ("studio", studio),
     ("glaze", glaze),
     ("brief", brief),
@@ -45,6 +49,7 @@ test "check prints a timetable" with scenarios {
 
   with_tool(() => {
     expect run_command("check glaze --kiln studio") == CommandResult { stdout: timetable }
+    expect run_command("check glaze --kiln example") == CommandResult { stdout: timetable }
   })
 }
 
@@ -506,6 +511,20 @@ test "nothing is written for a refused schedule, or to a file that isn't a contr
 test "a kiln that doesn't heat is given up on" with scenarios {
   with_tool(() => {
     expect_abort(start_glaze(), 25m, "the kiln is at 20.0, too far from the setpoint of 60.0")
+  })
+}
+
+// The setpoint is more than 5 degrees ahead after just over 3 minutes.
+test "the example kiln is waited for in real time, and given up on after 10 minutes"
+    with scenarios {
+  with_tool(() => {
+    process = start_command("fire glaze --kiln example --controller registers --log out")
+    wait(4m)
+    expect process.stdout().contains("waiting for the kiln")
+    waiting_at = setpoint_word()
+    wait(8m)
+    expect setpoint_word() == waiting_at and element_word() == 1
+    expect_abort(process, 70s, "the kiln has stalled at 20.0, with the setpoint at 25.0")
   })
 }
 
