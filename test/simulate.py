@@ -12,22 +12,29 @@ from fractions import Fraction
 MICROSECOND = Fraction(1, 1_000_000)
 
 
-def check_firing(name, segments):
+def check_firing(name, segments, lag=None, speeds=()):
     with open("kiln", "w") as file:
         file.write("max_temperature 65504\nmax_climb 65504\nmax_cool 65504\nrunaway 100\n")
+        if lag is not None:
+            file.write(f"lag {lag}\nmax_wait 10m\n")
     with open(name, "w") as file:
         file.writelines("{} {}/h to {} hold {}s\n".format(*segment) for segment in segments)
     subprocess.run(
-        [os.environ["PROGRAM"], "simulate", name, "--kiln", "kiln", "--log", f"{name}.csv"],
+        [os.environ["PROGRAM"], "simulate", name, "--kiln", "kiln", "--log", f"{name}.csv", *speeds],
         stdout=subprocess.DEVNULL, check=True,
     )
 
     upcoming = iter(segments)
     setpoint, stepped_at, target, is_holding = 20, 0, None, False
+    now, logged_at, is_behind, waits = 0, 0, False, 0
     with open(f"{name}.csv") as file:
         rows = list(csv.DictReader(file))
     for row in rows:
-        now = Fraction(row["seconds"])
+        # `now` is by the schedule's clock, which stops while the kiln is behind.
+        seconds = Fraction(row["seconds"])
+        now += 0 if is_behind else seconds - logged_at
+        logged_at = seconds
+        assert not (is_behind and row["event"] in ("ramp", "hold", "end")), row
         if row["event"] in ("ramp", "end") and target is not None:
             # The segment before reached its hold, and stayed there for just as long as it should.
             assert 0 <= sign * (Fraction(target) - setpoint) < Fraction(target) / 1024, row
@@ -40,19 +47,23 @@ def check_firing(name, segments):
             assert now == changed_at, row
             is_holding = True
         elif row["event"] == "step":
-            assert now - stepped_at <= 1, row
-            stepped_at = now
+            assert seconds - stepped_at <= 1, row
+            stepped_at, reading = seconds, Fraction(float(row["temperature"]))
             word = int(row["register"], 16)
             written = Fraction(struct.unpack("<e", struct.pack("<H", word))[0])
             assert written == Fraction(float(row["setpoint"])), row
             if written != setpoint:
-                assert not is_holding, row
+                assert not is_holding and not is_behind, row
                 assert sign * (Fraction(target) - written) >= 0, row
                 assert 0 < sign * (written - setpoint) <= Fraction(rate) * (now - changed_at) / 3600, row
                 # Nor is it a microsecond slower than the rate needs.
                 assert abs(written - setpoint) > Fraction(rate) * (now - changed_at - MICROSECOND) / 3600, row
                 setpoint, changed_at = written, now
+        elif row["event"] == "wait":
+            waits += 1
+        is_behind = lag is not None and target is not None and sign * (setpoint - reading) > lag
 
+    assert (waits > 0) == (lag is not None)
     assert next(upcoming, None) is None
     assert [row["detail"] for row in rows[-2:]] == ["element off", "finished"]
 
@@ -74,6 +85,14 @@ check_firing("fuse", [
     ("cool", "111", "371.1", 120),
     ("cool", "333", "50", 60),
 ])
+
+# A kiln that's far slower than its schedule. It creeps on, so it's waited for through hours.
+check_firing("slow", [
+    ("climb", "999", "804.4", 600),
+    ("cool", "999", "482.2", 3600),
+    ("cool", "55.5", "427", 0),
+    ("climb", "333", "1100", 60),
+], lag=5, speeds=["--climbs", "150", "--cools", "80.5"])
 
 # Every exponent that's above room temperature, out to the largest half float and back.
 check_firing("widest", [
