@@ -125,6 +125,31 @@ pub fn fire(plan: Plan) -> Outcome {
 
   claim before Firing.step(firing, to) { to == firing.setpoint or not firing.is_paused }
 
+  // While the kiln is behind, the setpoint doesn't change, no hold begins and no segment ends.
+  claim before Controller.write(register, word) {
+    register == :element
+      or not is_kiln_behind(plan.limits)
+      or (setpoint_in(word) is some(setpoint) and register_holds(setpoint))
+  }
+
+  claim before Firing.hold(_, _) { not is_kiln_behind(plan.limits) }
+  claim before Firing.begin(_, _) { not is_kiln_behind(plan.limits) }
+  claim if result.abort is none { not is_kiln_behind(plan.limits) }
+
+  // Whenever time is counted, a kiln that's behind is known to be, so `read_clock` leaves it out.
+  claim before Firing.read_clock(firing) {
+    firing.behind_since is not none or not is_kiln_behind(plan.limits)
+  }
+
+  // `step` gives up by this kiln's limits, and nothing between steps restarts its count.
+  claim before Firing.step(firing, _) {
+    firing.limits == plan.limits
+      and (Firing.begin never called
+        or (last Firing.begin(_, segment) returned _
+          and firing.direction == segment.ramp.direction
+          and firing.has_latest_judgment()))
+  }
+
   var abort: Abort? = none
   run(plan) catch e {
     abort = match e {
@@ -157,6 +182,7 @@ fn run(plan: Plan) {
   claim Journal.close never called
   claim (fails Abort.too_hot(_, _, _)) == has_run_hot()
   claim if succeeds { not has_gone_wrong() and has_asked_in_every_segment() }
+  claim if succeeds { not is_kiln_behind(plan.limits) }
   claim if succeeds {
     Firing.begin.calls.size == plan.segments.size and is_segment_over(plan)
   }
@@ -173,6 +199,8 @@ fn run(plan: Plan) {
     invariant Firing.begin.calls.size == index and register_holds(firing.setpoint)
     invariant has_clock_reached(firing.now.micros())
     invariant index == 0 or is_segment_over(plan)
+    invariant firing.limits == plan.limits and firing.has_latest_reading()
+    invariant firing.behind_since is none and not is_kiln_behind(plan.limits)
 
     prove segment.ramp.hold_setpoint() <= hottest
     prove every lower: Setpoint {
@@ -186,6 +214,7 @@ fn run(plan: Plan) {
     prove register_holds(firing.setpoint)
     firing.follow(segment)
     prove register_holds(firing.setpoint)
+    prove firing.is_judged()
     if segment.hold > 0s { firing.hold(segment) }
     if firing.waited is some(time) { log(:waited(time)) }
   }
@@ -201,6 +230,10 @@ fn start(first: Ramp, limits: Limits) -> Firing {
   }
 
   claim if succeeds { not has_gone_wrong() }
+  claim if succeeds {
+    result.limits == limits and result.has_latest_reading() and result.behind_since is none
+  }
+
   claim before Controller.write(register, word) {
     not has_gone_wrong()
       and if register == :element {
@@ -232,6 +265,12 @@ fn Firing.begin(edit self, segment: Segment) {
   }
 
   claim if succeeds { @kept_for == 0s }
+  claim if succeeds {
+    @direction == segment.ramp.direction and @is_judged() and @has_latest_judgment()
+  }
+
+  claim if succeeds and old @behind_since is none and @behind_since is some(since) { since == @now }
+  claim @limits == old @limits and @reading == old @reading
 
   log(:ramp(segment))
   @start_timing()  // Time spent in a hold doesn't pay for this ramp's first step.
@@ -254,7 +293,8 @@ fn Firing.follow(edit self, segment: Segment) {
 
   claim before Firing.step(firing, to) {
     to == firing.setpoint
-      or is_within_rate(segment.ramp.rate, firing.setpoint, to, firing.kept_for.micros())
+      or (firing.is_running()
+        and is_within_rate(segment.ramp.rate, firing.setpoint, to, firing.kept_for.micros()))
   }
 
   claim if succeeds { @setpoint == segment.ramp.hold_setpoint() }
@@ -272,6 +312,17 @@ fn Firing.follow(edit self, segment: Segment) {
       }
   }
 
+  claim if succeeds { is_judged_fairly(self, old self) and @behind_since is none }
+  claim before Firing.step(firing, _) { is_judged_fairly(firing, old self) }
+  claim before Firing.read_clock(firing) { knows_if_behind(firing, old self) }
+  claim before Controller.write(_, word) {
+    setpoint_in(word) is some(to)
+      and (not is_behind_after(old self)
+        or not (old self).is_judged()
+        or register_holds(to)
+        or (Controller.write never called and to == old @setpoint))
+  }
+
   // A run of very short segments would otherwise never hear the operator, or make a step.
   @keep(0s)
   @step_if_due()
@@ -280,6 +331,7 @@ fn Firing.follow(edit self, segment: Segment) {
     invariant @setpoint <= max(old @setpoint, segment.ramp.hold_setpoint())
     invariant writes_end_on(@setpoint) and is_timed_fairly(self, old self)
     invariant Firing.start_timing never called or register_holds(@setpoint)
+    invariant is_judged_fairly(self, old self)
 
     prove next.wait > 0s by {
       values_are_in_order(@setpoint, next.setpoint)
@@ -293,7 +345,10 @@ fn Firing.follow(edit self, segment: Segment) {
   }
 
   // The ramp isn't over until the kiln has caught up.
-  if @behind_since is not none { @keep(0s) }
+  if @behind_since is not none {
+    @keep(0s)
+    prove is_judged_fairly(self, old self)
+  }
 }
 
 fn Firing.hold(edit self, segment: Segment) {
@@ -304,6 +359,9 @@ fn Firing.hold(edit self, segment: Segment) {
   claim @setpoint == old @setpoint and Firing.start_timing never called
   claim if succeeds { @kept_for >= segment.hold }
   claim if succeeds { writes_end_on(@setpoint) and is_timed_fairly(self, old self) }
+  claim if succeeds { is_judged_fairly(self, old self) and @behind_since is none }
+  claim before Firing.step(firing, _) { is_judged_fairly(firing, old self) }
+  claim before Firing.read_clock(firing) { knows_if_behind(firing, old self) }
 
   log(:hold(segment))
   @keep(segment.hold)
@@ -317,12 +375,14 @@ fn Firing.keep(edit self, time: Duration) {
   claim before Controller.write(register, word) { is_rewrite(register, word, old @setpoint) }
   claim if succeeds { @kept_for >= time and @is_running() }
   claim if succeeds { writes_end_on(@setpoint) and is_timed_fairly(self, old self) }
-  claim if succeeds { not has_gone_wrong() }
+  claim if succeeds { not has_gone_wrong() and is_judged_fairly(self, old self) }
+  claim before Firing.step(firing, _) { is_judged_fairly(firing, old self) }
+  claim before Firing.read_clock(firing) { knows_if_behind(firing, old self) }
 
   loop {
     invariant not has_gone_wrong()
     invariant writes_end_on(@setpoint)
-    invariant is_timed_fairly(self, old self)
+    invariant is_timed_fairly(self, old self) and is_judged_fairly(self, old self)
 
     @read_clock()
     until_step = @stepped_at + step_period - @now
@@ -370,6 +430,25 @@ fn Firing.step(edit self, setpoint: Setpoint) {
     }
   }
 
+  claim if succeeds {
+    is_judged_fairly(self, old self) and @is_judged() and @has_latest_reading()
+  }
+
+  // Paused or not, no step gets past a kiln that's been behind for the longest wait.
+  claim if succeeds and trails(@limits, @direction, @setpoint, @reading) {
+    if old @behind_since is some(since) {
+      @behind_since == since
+        and @limits.waiting is some(waiting)
+        and @stepped_at.micros() - since.micros() < waiting.max_wait.micros()
+    } else {
+      @behind_since == @stepped_at
+    }
+  }
+
+  claim if succeeds {
+    any Operator.now() returned now { now <= @stepped_at }
+  }
+
   controller.write_setpoint(setpoint)
 
   // The clock is read after the write, so a slow write can't shorten the wait for the next change.
@@ -401,6 +480,8 @@ fn Firing.judge(edit self) {
 }
 
 fn Firing.is_behind(self) -> Bool {
+  claim result == trails(@limits, @direction, @setpoint, @reading)
+
   waiting = @limits.waiting else return false
   excess = value(@reading) - value(@setpoint)
   match @direction {
@@ -420,6 +501,9 @@ fn Firing.start_timing(edit self) {
 
 // A clock that slipped back during a pause would otherwise get that time counted afterward.
 fn Firing.read_clock(edit self) {
+  // No ramp's or hold's time counts while the kiln is behind.
+  claim if old @behind_since is not none { @kept_for == old @kept_for }
+
   now = max(Operator.now(), @now)
   if @is_running() {
     @kept_for += now - @now

@@ -60,6 +60,34 @@ spec fn has_waited(ramp: Ramp, from: Setpoint, to: Setpoint, since: Int) -> Bool
   to == from or has_clock_reached(since + ramp.time_between(from, to).micros())
 }
 
+spec fn is_above(upper: Setpoint, lower: Setpoint, margin: Int) -> Bool {
+  opaque
+  value(upper) > value(lower) + margin
+}
+
+// Whether a reading is more than the lag below its setpoint on a climb, or above it on a cool.
+spec fn trails(
+  limits: Limits,
+  direction: Direction?,
+  setpoint: Setpoint,
+  reading: Reading,
+) -> Bool {
+  limits.waiting is some(waiting)
+    and ((direction == :climb and is_above(setpoint, reading, exact(waiting.lag)))
+      or (direction == :cool and is_above(reading, setpoint, exact(waiting.lag))))
+}
+
+// The same, of the latest reading and the segment that was begun last.
+spec fn is_kiln_behind(limits: Limits) -> Bool {
+  last Firing.begin(_, segment) returned _
+    and last check_for_runaway(written, reading, _) returned _
+    and trails(limits, segment.ramp.direction, written, reading)
+}
+
+spec fn Firing.has_latest_judgment(self) -> Bool {
+  last Firing.judge(judged) returned _ and @behind_since == judged.behind_since
+}
+
 // The rest only carry the proof through the helpers. No claim of `fire` uses them.
 
 // Like `register_holds`, for a helper that may have nothing to write.
@@ -90,4 +118,43 @@ spec fn is_timed_fairly(firing: Firing, before: Firing) -> Bool {
     } else {
       firing.setpoint == before.setpoint and firing.kept_since() >= before.kept_since()
     }
+}
+
+// Whether it counts the kiln as behind just when its own reading and setpoint say so.
+spec fn Firing.is_judged(self) -> Bool {
+  (@behind_since is not none) == trails(@limits, @direction, @setpoint, @reading)
+}
+
+spec fn Firing.has_latest_reading(self) -> Bool {
+  last check_for_runaway(written, reading, _) returned _
+    and written == @setpoint
+    and reading == @reading
+}
+
+// Whether `firing` has judged the latest reading by the same lag and direction as `before`. If this
+// call has taken no reading, it has the one from `before`, and is only as right about it.
+spec fn is_judged_fairly(firing: Firing, before: Firing) -> Bool {
+  (firing.is_judged() or not before.is_judged())
+    and firing.limits == before.limits
+    and firing.direction == before.direction
+    and (firing.has_latest_reading()
+      or (check_for_runaway never called
+        and firing.setpoint == before.setpoint
+        and firing.reading == before.reading))
+    and (firing.has_latest_judgment()
+      or (Firing.judge never called and firing.behind_since == before.behind_since))
+}
+
+// Like `is_kiln_behind`, for a helper that began as `before`, and may have taken no reading.
+spec fn is_behind_after(before: Firing) -> Bool {
+  if last check_for_runaway(written, reading, _) returned _ {
+    trails(before.limits, before.direction, written, reading)
+  } else {
+    check_for_runaway never called
+      and trails(before.limits, before.direction, before.setpoint, before.reading)
+  }
+}
+
+spec fn knows_if_behind(firing: Firing, before: Firing) -> Bool {
+  firing.behind_since is not none or not is_behind_after(before) or not before.is_judged()
 }
