@@ -1,6 +1,6 @@
 # kiln
 
-Runs ramp-and-hold firing schedules on an invented kiln controller whose setpoint register is a half float. It checks a schedule against the kiln's limits, writes a setpoint and reads the thermocouple at least once a second, and logs each step as CSV. It turns the element off on a sensor fault, or if the temperature runs away.
+Runs ramp-and-hold firing schedules on an invented kiln controller whose setpoint register is a half float. It checks a schedule against the kiln's limits, writes a setpoint and reads the thermocouple at least once a second, and logs each step as CSV. It can wait for a kiln that doesn't keep up. It turns the element off on a sensor fault, if the temperature runs away, or if the kiln stalls.
 
 ## Running it
 
@@ -8,8 +8,9 @@ Runs ramp-and-hold firing schedules on an invented kiln controller whose setpoin
     out/kiln check examples/glaze.schedule --kiln examples/studio.kiln
     out/kiln simulate examples/glaze.schedule --kiln examples/studio.kiln --log glaze.log --pause-at 2h
     out/kiln simulate examples/glaze.schedule --kiln examples/studio.kiln --log stuck.log --fault stuck-relay
+    out/kiln simulate examples/glaze.schedule --kiln examples/studio.kiln --log slow.log --climbs 120 --cools 50
 
-`check` prints a timetable. `simulate` fires a simulated kiln without the waiting. A schedule has a line for each ramp, in Celsius, and [examples/studio.kiln](examples/studio.kiln) shows a kiln's four limits.
+`check` prints a timetable, for a kiln that keeps up. `simulate` fires a simulated kiln on a clock that jumps ahead. A schedule has a line for each ramp, in Celsius, and [examples/studio.kiln](examples/studio.kiln) shows a kiln's limits.
 
     climb 100/h to 600 hold 20m
     climb 150/h to 1,220.7 hold 10m
@@ -22,11 +23,20 @@ Runs ramp-and-hold firing schedules on an invented kiln controller whose setpoin
 
 It exits with 0 if all went well, 1 if the schedule or the limits are refused, 2 for a wrong option or trouble with a file, 3 after an abort, and **4 if you have to cut the kiln's power**. That's when the controller didn't take element-off, or the firing aborted because the kiln was too hot. The tool can't see the relay, so a kiln that's slow to cool, or was hot to begin with, gets the same warning as one whose relay is stuck.
 
+## Waiting for the kiln
+
+A kiln file may have `lag 5` and `max_wait 10m`, both or neither. The kiln is *behind* while it reads more than `lag` below the setpoint in a climb or its hold, or more than `lag` above it in a cool or its hold. The schedule's clock then stops, with the heat still on, and the lost time is never made up. A kiln that's behind for `max_wait` without a break, even in a pause, has stalled, and the firing aborts. If it stalled above the setpoint, it counts as too hot. Without the two lines, nothing waits.
+
+With them, a schedule can say `climb full to 804` or `cool full to 482 hold 1h`, where `full` is the kiln's `max_climb` or `max_cool`.
+
+To rehearse a slow kiln, give `simulate` the degrees an hour that it can rise and fall, as `--climbs N` and `--cools N`. Otherwise it manages twice its limits. `--fault stuck-thermocouple` freezes the reading.
+
 ## What it can't catch
 
 - **There's no watchdog.** If the tool is killed or frozen, its computer sleeps or dies, or its log hangs, the element stays on, at the last setpoint. After a kill, running the same command turns it off: it finds that the log exists, writes element-off and exits with 2. A frozen run still has the controller's lock, so kill it first.
 - SIGSTOP, SIGTTOU and SIGABRT can't be caught, and so leave the element on too. The progress lines bring on SIGTTOU in the background of a terminal that has `stty tostop`, unless the tool was started after `trap '' TTOU`.
-- **A stuck reading isn't noticed during a hold or a pause.** It only shows once the setpoint has moved away from it.
+- **A kiln that creeps on is waited for however long it takes.** Each step that finds it no longer behind starts `max_wait` afresh, so nothing limits a firing's length, or the time that the ware spends near the top.
+- **A stuck reading isn't noticed during a hold or a pause,** unless the kiln is behind. It only shows once the setpoint has moved away from it.
 - **A `runaway` margin that's smaller than a step aborts a sound kiln.** From 1,024 the register moves by whole degrees, so a margin of 0.9 aborts there. `check` accepts such a margin, but `simulate` shows the abort.
 
 ## The controller
@@ -49,9 +59,11 @@ These hold for every write of every firing, whatever the schedule, the readings,
 - The segments run in order, and a firing only finishes after the last. Each ramp ends on the register value that its hold uses, the closest one that doesn't overshoot, and stays there for at least the hold's time.
 - After the first setpoint, each change waits until the clock has moved on by as long as the rate needs, counted from the change before or from the start of its ramp, whichever is later. That the first setpoint is the kiln's own temperature, and that no ramp or hold runs long, is only tested.
 - No change is made while the firing counts itself as paused. That a request pauses or resumes it, and that a pause is left out of a ramp's or a hold's time, is only tested.
+- While the latest reading shows the kiln to be behind, the setpoint doesn't change, no hold begins, no segment ends, and the clock's readings add nothing to a ramp's or a hold's time. That the firing goes on once the kiln has caught up, and the time that it says it waited, are only tested.
+- A step that finds the kiln still behind, `max_wait` or longer after the step or the segment's start that first found it so, ends the firing, paused or not. That it isn't given up on sooner, and that a sensor fault or a runaway comes first, is only tested.
 - Whether a firing finishes or aborts, its last write is element-off, and the log is closed after that. It counts as off only if the controller took the command. No wait between attempts is over 200 ms. That there are five, and that they're no closer, is only tested.
 - Each setpoint is written by a step, and the element isn't turned on until one has succeeded. A step succeeds only if it got a status of 0, and a finite reading within the runaway margin. Refusing a reading below -60 is only tested.
-- After a sensor fault, a runaway, a write that the controller or the log doesn't take, or a request to stop that the firing has heard, nothing is written, logged or waited for before element-off.
+- After a sensor fault, a runaway, a stall, a write that the controller or the log doesn't take, or a request to stop that the firing has heard, nothing is written, logged or waited for before element-off.
 - The firing listens for the operator in every segment, and never asks to wait for more than a second. That a step comes every second, even in a pause, is only tested, and isn't so while a write to the log or the controller hangs.
 - The program doesn't panic during a firing.
 
@@ -60,7 +72,7 @@ Around the firing:
 - A schedule passes the check exactly when it's within the kiln's limits and each ramp can follow the one before. No other can be fired, and only a firing writes a setpoint or turns the element on.
 - A register's word only comes from a read of its two bytes that succeeded, and a command only counts as taken if its write succeeded. Neither counts unless a check found that the file is still the controller, and nothing but element-off is written unless one has just found that. That the check notices one that's been removed, replaced or wiped is only tested.
 - A row only counts as logged if its write succeeded, whether or not it's shown, and the log only counts as saved at its close if the sync succeeded.
-- If a firing finds the kiln more than the runaway margin above its setpoint, the log never says just "element off", the last message is to cut the power, and the exit code is 4. What the log says in its place, and which of the two warnings is given, is only tested.
+- If a firing finds the kiln more than the runaway margin above its setpoint, or stalled above it, the log never says just "element off", the last message is to cut the power, and the exit code is 4. What the log says in its place, and which of the two warnings is given, is only tested.
 - `fire` only takes charge of a controller after the schedule has passed its check, the lock has been taken and the check for the signature has passed. That the lock keeps another run out, and that the check refuses other files, is only tested.
 - Once it has taken charge, it doesn't return without sending element-off, and the exit code is 4 unless the controller took its last write. The messages and the exit code of 2 for a log that can't be started are only tested.
 - A firing's outcome gives the exit code 4 exactly when the element may be on or the kiln was too hot, and 0 exactly when it finished, with the element off and the log saved. Noticing that a lost last row or a failed close leaves the log incomplete is only tested.
