@@ -449,6 +449,8 @@ fn Firing.step(edit self, setpoint: Setpoint) {
     any Operator.now() returned now { now <= @stepped_at }
   }
 
+  claim before Firing.check_for_stall(firing) { firing.has_latest_reading() }
+
   controller.write_setpoint(setpoint)
 
   // The clock is read after the write, so a slow write can't shorten the wait for the next change.
