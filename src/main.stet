@@ -27,7 +27,7 @@ claim never uses Controller.write except [firing.fire, firing.turn_off]
 // Runs ramp-and-hold firing schedules on a kiln controller.
 type Command =
   | check(schedule: cli.File, Check)  // check a schedule, and print its timetable
-  | simulate(schedule: cli.File, Simulate)  // fire a simulated kiln, without the waiting
+  | simulate(schedule: cli.File, Simulate)  // fire a simulated kiln, on a clock that jumps ahead
   | fire(schedule: cli.File, Fire)  // fire a kiln. Ctrl-Z pauses and resumes, and Ctrl-C aborts
 
 data Check {
