@@ -1,7 +1,7 @@
 # Notes
 
 ## Open questions
-None.
+- Should a Fahrenheit number ever be rounded up? The nearest tenth can be up to 0.045 past the exact value, as when `100F/h` (55.56) becomes 55.6/h. The ticket says to fire that like a number written in Celsius, so rules 1, 3 and 6 go by the Celsius number that `check` shows, and not by the exact one.
 
 ## Rules that always hold
 1. Rounding never takes the setpoint past my hold temperature: not above it on a climb, and not below it on a cool.
@@ -16,6 +16,7 @@ None.
 10. `fire` never writes to a controller that another run is firing, or to a file that isn't a controller. The one exception is element-off, for a file that was the controller when `fire` took charge of it.
 11. While the kiln is behind, the setpoint doesn't change, no hold's time counts and no segment ends.
 12. A kiln that stays behind for `max_wait` ends the firing, even during a pause.
+13. A schedule that mixes Fahrenheit and Celsius is never fired.
 
 ## Other rules
 - A schedule begins with a climb, which starts at the kiln's own temperature. If the kiln is already past that hold, it starts at the hold, or aborts without heating if the gap is beyond the `runaway` margin.
@@ -23,6 +24,9 @@ None.
 - Each change of setpoint waits until the rate has paid for all of it, counted from the change before. So a late step is never caught up, and a ramp can take a little longer than planned.
 - A hold that the register can't store is rounded toward where the ramp came from. `climb … to 1,220.7` holds at 1,220, and `cool … to 1,100.2` holds at 1,101.
 - A number is from 0 to 65,504, with at most one decimal place, and commas only between thousands. A rate is above 0. `#` starts a comment, which ends at any kind of line break, even a lone CR.
+- A capital `F` straight after a schedule's rate or temperature marks it as Fahrenheit, as in `400F/h` and `1,225F`. The number before it is written like any other, so it's at most 65,504. `f`, `°F` and a space before the `F` are refused, and so is an `F` in the kiln file, `--climbs` or `--cools`.
+- A Fahrenheit temperature stands for (F − 32) × 5/9 and a rate for F × 5/9, each to the nearest tenth. That Celsius number is what's checked, shown, logged and fired, and what a refusal for a limit gives. A temperature below `32F` is refused.
+- A schedule's scale is that of its first number, and `full` has none. One that mixes scales is refused, naming the first line with a number in the other scale, ahead of any other mistake in the schedule. A word that isn't a number, or is on a line that isn't shaped like a segment, has no scale, and is refused for that.
 - A hold is optional, and is written like `90s`, `20m` or `1h30m`. Its time starts when the setpoint has arrived and the kiln isn't behind. Times stop counting at about 36,000 years.
 - A kiln file needs `max_temperature`, `max_climb`, `max_cool` and `runaway`. `max_temperature` limits the setpoint, so the kiln itself may be up to `runaway` above it before an abort.
 - It may also have `lag` and `max_wait`, both or neither. `max_wait` is written like a hold. Both must be above 0, and `lag` below `runaway`, or the file is refused, naming the limits concerned.
