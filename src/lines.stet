@@ -26,8 +26,11 @@ pub fn split(text: Str) -> List<Line> {
 pub fn Line.mistake(self, message: Str) -> Mistake { Mistake { line_number: @number, message } }
 
 pub fn Line.degrees(self, word: Str) -> Degrees {
-  parse_degrees(word)
-    else fail @mistake("\"{word}\" isn't a number from 0 to 65,504 with at most one decimal place")
+  parse_degrees(word) else fail @not_a_number(word)
+}
+
+pub fn Line.not_a_number(self, word: Str) -> Mistake {
+  @mistake("\"{word}\" isn't a number from 0 to 65,504 with at most one decimal place")
 }
 
 // Commas have to separate thousands, and a point has one digit after it. That keeps 600,5 from

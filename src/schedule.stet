@@ -3,14 +3,45 @@ import time
 import ./limits { Limits }
 import ./lines { Line }
 import ./ramp { Direction, Ramp, Rate }
+import ./scale { Number, Scale, read_number }
+import ./setpoint { Degrees }
 
-// A ramp, and the hold that follows it.
+// A ramp, and the hold that follows it. The ramp is in Celsius, however it was written.
 pub data Segment { line_number: Int, ramp: Ramp, hold: Duration }
 
 // The limits only say what a rate of `full` stands for. `plan.check` holds a schedule to them.
 pub fn parse(text: Str, limits: Limits) -> List<Segment> {
-  lines.split(text).map(line => parse_segment(line, limits))
+  written = lines.split(text)
+  check_one_scale(written)
+  written.map(line => parse_segment(line, limits))
 }
+
+// A forgotten F would melt the glass.
+fn check_one_scale(written: [Line]) {
+  var first: Scale? = none
+  for line in written {
+    for found in scales(line) {
+      if first is none { first = found }
+      if found is not none and found != first {
+        fail line.mistake("the schedule mixes Fahrenheit and Celsius")
+      }
+    }
+  }
+}
+
+// The scales of a line's rate and temperature. `full` has none, and nor has anything that
+// `parse_segment` can't read as a number.
+fn scales(line: Line) -> [Scale?; 2] {
+  match line.words {
+    [_, rate, "to", target] | [_, rate, "to", target, "hold", _] => [
+      rate_scale(rate),
+      read_number(target)?.scale,
+    ]
+    else => [none, none]
+  }
+}
+
+fn rate_scale(word: Str) -> Scale? { read_number(try word.strip_suffix("/h"))?.scale }
 
 fn parse_segment(line: Line, limits: Limits) -> Segment {
   match line.words {
@@ -35,14 +66,24 @@ fn parse_ramp(line: Line, verb: Str, rate: Str, target: Str, limits: Limits) -> 
   Ramp {
     direction,
     rate: if rate == "full" { full_rate(line, direction, limits) } else { parse_rate(line, rate) },
-    target: line.degrees(target),
+    target: parse_target(line, target),
   }
 }
 
 fn parse_rate(line: Line, word: Str) -> Rate {
   per_hour = word.strip_suffix("/h")
     else fail line.mistake("expected a rate like 100/h, but found \"{word}\"")
-  Rate.of(line.degrees(per_hour)) else fail line.mistake("a rate has to be above 0")
+  Rate.of(parse_number(line, per_hour).celsius_rate())
+    else fail line.mistake("a rate has to be above 0")
+}
+
+fn parse_target(line: Line, word: Str) -> Degrees {
+  parse_number(line, word).celsius_temperature()
+    else fail line.mistake("a temperature can't be below 32F, but found \"{word}\"")
+}
+
+fn parse_number(line: Line, word: Str) -> Number {
+  read_number(word) else fail line.not_a_number(word)
 }
 
 // No kiln keeps to its limit all the way, so this needs a firing that waits for it.

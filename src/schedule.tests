@@ -55,7 +55,71 @@ test complaint {
   "heat 100/h to 600"         => `1: expected "climb" or "cool", but found "heat"`
   "climb 100/m to 600"        => `1: expected a rate like 100/h, but found "100/m"`
   "climb 0/h to 600"          => "1: a rate has to be above 0"
-  "climb 1/h to 600F"         => `1: "600F" isn't a number from 0 to 65,504 with at most one decimal place`
+  "climb 1/h to 600C"         => `1: "600C" isn't a number from 0 to 65,504 with at most one decimal place`
   "climb 1/h to 600 hold 20"  => `1: expected a time like 20m or 1h30m, but found "20"`
   "climb 1/h to 600 hold -5m" => `1: expected a time like 20m or 1h30m, but found "-5m"`
+}
+
+test "a schedule in Fahrenheit reads as its Celsius numbers, and full goes with it" {
+  expect parse("climb 400F/h to 1,225F hold 45m\ncool full to 900F hold 1h", patient)
+    == parse("climb 222.2/h to 662.8 hold 45m\ncool 112.5/h to 482.2 hold 1h", patient)
+  expect parse("climb full to 212F\ncool 0.1F/h to 32F", patient)
+    == parse("climb 300/h to 100\ncool 0.1/h to 0", patient)
+}
+
+const not_a_number = "isn't a number from 0 to 65,504 with at most one decimal place"
+const not_a_segment = `expected a line like "climb 100/h to 600 hold 20m"`
+
+// The line comes second, in a schedule that's in Fahrenheit.
+fn fahrenheit_complaint(line: Str) -> Text { complaint("climb 400F/h to 1,225F\n{line}") }
+
+test fahrenheit_complaint {
+  "cool 90F/h to 31.9F"        => `2: a temperature can't be below 32F, but found "31.9F"`
+  "cool 0F/h to 900F"          => "2: a rate has to be above 0"
+  "cool 90f/h to 900F"         => "2: \"90f\" {not_a_number}"
+  "cool 90F/h to 900f"         => "2: \"900f\" {not_a_number}"
+  "cool 90°F/h to 900F"        => "2: \"90°F\" {not_a_number}"
+  "cool 90F/h to 900°F"        => "2: \"900°F\" {not_a_number}"
+  "cool 90F/h to 9,00F"        => "2: \"9,00F\" {not_a_number}"
+  "cool 90 F/h to 900F"        => "2: {not_a_segment}"
+  "cool 90F/h to 900 F"        => "2: {not_a_segment}"
+  "cool 90/hF to 900F"         => `2: expected a rate like 100/h, but found "90/hF"`
+  "cool fullF to 900F"         => `2: expected a rate like 100/h, but found "fullF"`
+  "cool 90F/h to 900F hold 20" => `2: expected a time like 20m or 1h30m, but found "20"`
+  "cool 90F/h to 900F # 482"   => "accepted"
+}
+
+const mixes = "the schedule mixes Fahrenheit and Celsius"
+
+test "a mix is refused at its first line in the other scale, ahead of any other mistake" {
+  expect complaint("climb 1/h to 600F") == "1: {mixes}"
+  expect complaint("climb 100/h to 600\ncool 50/h to 20F") == "2: {mixes}"
+  expect complaint("climb 100F/h to 600F\ncool 0/h to 500F") == "2: {mixes}"
+  expect complaint("climb full to 600F\nrest\n\ncool 50F/h to 500\ncool 5/h to 4") == "4: {mixes}"
+}
+
+test "a Celsius schedule's first mistake is the one that's named, even with a stray F after it" {
+  expect complaint("climb 0/h to 600 # 1,112F\nrest\ncool 5/h to F")
+    == "1: a rate has to be above 0"
+}
+
+// With no scale for its rate, a line says `full`.
+data Marks { rate: Scale?, target: Scale, has_hold: Bool }
+
+fn mark(unit: Scale) -> Text {
+  if unit == :fahrenheit { "F" } else { "" }
+}
+
+test "a schedule is accepted exactly when its numbers are all in one scale" (written: List<Marks>) {
+  var text = "", numbers = List<(Int, Scale)>()
+  for index, line in written {
+    rate = if line.rate is some(unit) { "90{mark(unit)}/h" } else { "full" }
+    text += "climb {rate} to 900{mark(line.target)}{if line.has_hold { " hold 1h" } else { "" }}\n"
+    if line.rate is some(unit) { numbers.push((index + 1, unit)) }
+    numbers.push((index + 1, line.target))
+  }
+
+  stray = numbers.first_where(number => number.1 != numbers[0].1)
+  expect complaint(text, patient)
+    == if stray is some((line_number, _)) { "{line_number}: {mixes}" } else { "accepted" }
 }
