@@ -421,10 +421,131 @@ test "a simulated kiln's speed is a number as in the kiln file" with scenarios {
       expect run_command("simulate brief --kiln studio --log {word} {option} {word}").exit_code == 0
     }
 
-    for word in ["-1", "1.25", "1e3", "12,00", "65504.1", "100/h", "full"] {
+    for word in ["-1", "1.25", "1e3", "12,00", "65504.1", "100/h", "full", "180F"] {
       ran = run_command("simulate brief --kiln studio --log out {option} {word}")
       expect ran.exit_code == 2 and ran.stderr.contains(option) and read_file("out") is none
     }
+  })
+}
+
+const glass_kiln =
+  "max_temperature 950\nmax_climb 350\nmax_cool 400\nrunaway 40\nlag 5\nmax_wait 10m\n"
+
+test "check shows a Fahrenheit schedule in Celsius" with scenarios {
+  fuse = """
+    # A full fuse.
+    climb 400F/h to 1,225F hold 45m
+    climb 600F/h to 1,490F hold 10m
+    cool full to 900F hold 1h
+    cool 99F/h to 700F
+
+    """
+
+  timetable = """
+    segment                 holds at  register     ramp     hold     ends
+    climb 222.2/h to 662.8     662.5    0x612d  2:53:29  0:45:00  3:38:29
+    climb 333.3/h to 810         810    0x6254  0:26:33  0:10:00  4:15:02
+    cool 400/h to 482.2       482.25    0x5f89  0:49:09  1:00:00  6:04:12
+    cool 55/h to 371.1        371.25    0x5dcd  2:01:05  0:00:00  8:05:17
+    The schedule is within the kiln's limits. Times assume a start at 20 degrees.
+
+    """
+
+  with_tool(() => {
+    write_file("fuse", fuse)
+    write_file("glass", glass_kiln)
+    expect run_command("check fuse --kiln glass") == CommandResult { stdout: timetable }
+  })
+}
+
+test "a Fahrenheit schedule may go right up to each limit, and no further" with scenarios {
+  timetable = """
+    segment                holds at  register      ramp     hold      ends
+    climb 300/h to 1,300       1300    0x6514   4:16:00  0:00:00   4:16:00
+    cool 7.5/h to 1,200.5      1201    0x64b1  13:12:00  0:01:30  17:29:30
+    cool 150/h to 0               0    0x0000   8:00:24  0:00:00  25:29:54
+    The schedule is within the kiln's limits. Times assume a start at 20 degrees.
+
+    """
+
+  with_tool(() => {
+    write_file(
+      "edge",
+      "climb 540F/h to 2,372F\ncool 13.5F/h to 2,192.9F hold 90s\ncool 270F/h to 32F\n",
+    )
+    write_file("hot", "climb 180F/h to 2,399F\n")
+    write_file("fast", "climb 540.1F/h to 212F\n")
+    write_file("cold", "climb 180F/h to 212F\ncool 90F/h to 31.9F\n")
+    expect run_command("check edge --kiln example") == CommandResult { stdout: timetable }
+    expect run_command("check hot --kiln example")
+      == complaint(1, "hot:1: 1,315 is above the kiln's limit of 1,300")
+    expect run_command("check fast --kiln example")
+      == complaint(1, "fast:1: the kiln can't climb at 300.1/h, as its limit is 300/h")
+    expect run_command("check cold --kiln example")
+      == complaint(1, `cold:2: a temperature can't be below 32F, but found "31.9F"`)
+  })
+}
+
+test "simulate shows and logs a Fahrenheit schedule as it does its Celsius twin" with scenarios {
+  shown = """
+     0:00:00  setpoint 20.0, kiln 20.0
+     0:00:00  element on
+     0:00:00  climb 225/h to 50
+     0:02:24  waiting for the kiln
+     0:15:01  hold at 50 for 0:05:00
+     0:20:01  waited 0:07:01 for the kiln
+     0:20:01  cool 111.1/h to 40
+     0:25:25  element off
+     0:25:25  finished
+
+    """
+
+  with_tool(() => {
+    write_file("printed", "climb 405F/h to 122F hold 5m\ncool 200F/h to 104F\n")
+    write_file("twin", "climb 225/h to 50 hold 5m\ncool 111.1/h to 40\n")
+    for name in ["printed", "twin"] {
+      expect run_command("simulate {name} --kiln example --log {name}.csv --climbs 100")
+        == CommandResult { stdout: shown }
+    }
+
+    expect read_file("printed.csv") is some(log) and read_file("twin.csv") == log
+  })
+}
+
+test "fire writes a Fahrenheit schedule's setpoints in Celsius" with scenarios {
+  with_tool(() => {
+    write_file("printed", "climb 405F/h to 68.4F hold 2s\n")
+    ran = run_command(fire_command("printed"))
+    expect ran.exit_code == 0 and ran.stdout.contains("climb 225/h to 20.2\n")
+    expect (setpoint_word(), element_word()) == (0x4D0C, 0)
+  })
+}
+
+test "a schedule that mixes the scales is refused, and nothing is written" with scenarios {
+  (text, line_number) = each(
+    ("climb 400F/h to 1,225 hold 45m\n", 1),
+    ("# A slump.\nclimb full to 1,202F hold 10m\ncool full to 900 hold 1h\ncool 99/h to 700\n", 3),
+    ("climb 100/h to 600\ncool 99F/h to 400\n", 2),
+  )
+  command = each("check", "simulate --log out", "fire --log out --controller registers")
+  with_tool(() => {
+    write_file("mixed", text)
+    write_file("glass", glass_kiln)
+    expect run_command("{command} mixed --kiln glass")
+      == complaint(1, "mixed:{line_number}: the schedule mixes Fahrenheit and Celsius")
+    expect registers() == idle and read_file("out") is none
+  })
+}
+
+test "the kiln file takes no Fahrenheit" with scenarios {
+  reason = "isn't a number from 0 to 65,504 with at most one decimal place"
+  with_tool(() => {
+    write_file("printed", "climb 180F/h to 212F\n")
+    write_file("top", patient_kiln.replace("1,300", "2,372F"))
+    write_file("lag", patient_kiln.replace("lag 5", "lag 9F"))
+    expect run_command("check printed --kiln top") == complaint(1, "top:1: \"2,372F\" {reason}")
+    expect run_command("check printed --kiln lag")
+      == complaint(1, `lag:5: lag has to be a number above 0, like 5 or 2.5, but found "9F"`)
   })
 }
 
