@@ -184,6 +184,11 @@ fn main() -> u8 {
   // It takes charge of none for a wrong option, or a schedule or limits that it can't use.
   claim before Device.open(_) { load_plan returned _ }
 
+  // Only what `schedule.parse` accepted is fired, so never a mix of Fahrenheit and Celsius.
+  claim before firing.fire(fired) {
+    any schedule.parse returned segments { fired.segments == segments }
+  }
+
   command = cli.read<Command>("kiln") catch e { return cli.report(e) }
   run(command) catch e {
     match e {

@@ -9,17 +9,42 @@ import ./setpoint { Degrees }
 // A ramp, and the hold that follows it. The ramp is in Celsius, however it was written.
 pub data Segment { line_number: Int, ramp: Ramp, hold: Duration }
 
+// A segment's rate is its second word, and its temperature is its fourth.
+spec fn has_fahrenheit(line: Line) -> Bool {
+  line.words is [_, rate, _, target, ..] and (rate.ends_with("F/h") or target.ends_with("F"))
+}
+
+spec fn has_celsius(line: Line) -> Bool {
+  line.words is [_, rate, _, target, ..]
+    and ((rate != "full" and not rate.ends_with("F/h")) or not target.ends_with("F"))
+}
+
+spec fn is_mixed(written: [Line]) -> Bool {
+  (any line in written { has_fahrenheit(line) }) and (any line in written { has_celsius(line) })
+}
+
 // The limits only say what a rate of `full` stands for. `plan.check` holds a schedule to them.
 pub fn parse(text: Str, limits: Limits) -> List<Segment> {
+  claim if succeeds { not is_mixed(lines.split(text)) }
+
   written = lines.split(text)
   check_one_scale(written)
   written.map(line => parse_segment(line, limits))
 }
 
+spec fn uses_scale(written: [Line], wanted: Scale) -> Bool {
+  any line in written { scales(line).has(wanted) }
+}
+
 // A forgotten F would melt the glass.
 fn check_one_scale(written: [Line]) {
+  claim succeeds == not (uses_scale(written, :fahrenheit) and uses_scale(written, :celsius))
+
   var first: Scale? = none
-  for line in written {
+  for at, line in written {
+    invariant uses_scale(written[..at], :fahrenheit) == (first == :fahrenheit)
+    invariant uses_scale(written[..at], :celsius) == (first == :celsius)
+
     for found in scales(line) {
       if first is none { first = found }
       if found is not none and found != first {
@@ -44,6 +69,12 @@ fn scales(line: Line) -> [Scale?; 2] {
 fn rate_scale(word: Str) -> Scale? { read_number(try word.strip_suffix("/h"))?.scale }
 
 fn parse_segment(line: Line, limits: Limits) -> Segment {
+  // No number gets past `check_one_scale` unseen.
+  claim if succeeds {
+    has_fahrenheit(line) == scales(line).has(:fahrenheit)
+      and has_celsius(line) == scales(line).has(:celsius)
+  }
+
   match line.words {
     [verb, rate, "to", target] => Segment {
       line_number: line.number,
