@@ -10,7 +10,7 @@ Runs ramp-and-hold firing schedules on an invented kiln controller whose setpoin
     out/kiln simulate examples/glaze.schedule --kiln examples/studio.kiln --log stuck.log --fault stuck-relay
     out/kiln simulate examples/glaze.schedule --kiln examples/studio.kiln --log slow.log --climbs 120 --cools 50
 
-`check` prints a timetable, for a kiln that keeps up. `simulate` fires a simulated kiln on a clock that jumps ahead. A schedule has a line for each ramp, in Celsius, and [examples/studio.kiln](examples/studio.kiln) shows a kiln's limits.
+`check` prints a timetable, for a kiln that keeps up. `simulate` fires a simulated kiln on a clock that jumps ahead. A schedule has a line for each ramp, in Celsius unless it's marked as Fahrenheit, and [examples/studio.kiln](examples/studio.kiln) shows a kiln's limits.
 
     climb 100/h to 600 hold 20m
     climb 150/h to 1,220.7 hold 10m
@@ -22,6 +22,15 @@ Runs ramp-and-hold firing schedules on an invented kiln controller whose setpoin
     out/kiln fire examples/glaze.schedule --kiln examples/studio.kiln --controller /tmp/registers --log fire.log
 
 It exits with 0 if all went well, 1 if the schedule or the limits are refused, 2 for a wrong option or trouble with a file, 3 after an abort, and **4 if you have to cut the kiln's power**. That's when the controller didn't take element-off, or the firing aborted because the kiln was too hot. The tool can't see the relay, so a kiln that's slow to cool, or was hot to begin with, gets the same warning as one whose relay is stuck.
+
+## Schedules in Fahrenheit
+
+Put a capital `F` straight after every rate and temperature, with no space and no degree sign:
+
+    climb 400F/h to 1,225F hold 45m
+    cool 150F/h to 900F hold 1h
+
+Each is converted to the nearest tenth in Celsius, and from then on counts as if you'd written that, so the first line is shown, checked and fired as `climb 222.2/h to 662.8`. A temperature below `32F` is refused. So is a schedule that mixes the two scales, at the first line that differs from its first number. `full` goes with either. The kiln file, `--climbs`, `--cools` and all that's shown or logged stay in Celsius.
 
 ## Waiting for the kiln
 
@@ -36,6 +45,7 @@ To rehearse a slow kiln, give `simulate` the degrees an hour that it can rise an
 - **There's no watchdog.** If the tool is killed or frozen, its computer sleeps or dies, or its log hangs, the element stays on, at the last setpoint. After a kill, running the same command turns it off: it finds that the log exists, writes element-off and exits with 2. A frozen run still has the controller's lock, so kill it first.
 - SIGSTOP, SIGTTOU and SIGABRT can't be caught, and so leave the element on too. The progress lines bring on SIGTTOU in the background of a terminal that has `stty tostop`, unless the tool was started after `trap '' TTOU`.
 - **A kiln that creeps on is waited for however long it takes.** Each step that finds it no longer behind starts `max_wait` afresh, so nothing limits a firing's length, or the time that the ware spends near the top.
+- **A schedule with no `F` at all is taken as Celsius.** If it was meant as Fahrenheit, only the kiln's limits can refuse it.
 - **A stuck reading isn't noticed during a hold or a pause,** unless the kiln is behind. It only shows once the setpoint has moved away from it.
 - **A `runaway` margin that's smaller than a step aborts a sound kiln.** From 1,024 the register moves by whole degrees, so a margin of 0.9 aborts there. `check` accepts such a margin, but `simulate` shows the abort.
 
@@ -70,6 +80,8 @@ These hold for every write of every firing, whatever the schedule, the readings,
 Around the firing:
 
 - A schedule passes the check exactly when it's within the kiln's limits and each ramp can follow the one before. No other can be fired, and only a firing writes a setpoint or turns the element on.
+- A schedule that has an `F` on some of its rates and temperatures, and not on others, is never fired. Splitting the file into lines and words, and the refusal's line, words and exit code, are only tested.
+- Converting from Fahrenheit gives the nearest tenth in Celsius, refuses exactly the temperatures below `32F`, never reverses the order of two temperatures, and only gives a rate of 0 for 0. A Celsius number is left as it is. Reading the digits, and that each segment gets its own converted rate and temperature, are only tested. The rules above go by the converted numbers, which can be up to 0.045 from the exact ones.
 - A register's word only comes from a read of its two bytes that succeeded, and a command only counts as taken if its write succeeded. Neither counts unless a check found that the file is still the controller, and nothing but element-off is written unless one has just found that. That the check notices one that's been removed, replaced or wiped is only tested.
 - A row only counts as logged if its write succeeded, whether or not it's shown, and the log only counts as saved at its close if the sync succeeded.
 - If a firing finds the kiln more than the runaway margin above its setpoint, or stalled above it, the log never says just "element off", the last message is to cut the power, and the exit code is 4. What the log says in its place, and which of the two warnings is given, is only tested.
@@ -79,4 +91,4 @@ Around the firing:
 
 The proofs stop at the clock, the files and the half float. They take the clock's readings as true. They decode a half float from its bits, and tests compare that with the library for every word. They would also hold of a program that aborted every firing, or never turned the element on, so it's the tests that show a good firing runs to its end, with schedules of up to eight segments checked step by step.
 
-These are only tested too: reading the two files, the register offsets, the real clock, the signals, the log's contents, the progress lines and the simulator. It has never run a real kiln.
+These are only tested too: the rest of reading the two files, the register offsets, the real clock, the signals, the log's contents, the progress lines and the simulator. It has never run a real kiln.
