@@ -63,32 +63,47 @@ Its registers are 16-bit little-endian words in one file.
 
 ## What's proved
 
-These hold for every write of every firing, whatever the schedule, the readings, the clock and the operator do.
+These hold whatever the schedule, the readings, the clock and the operator do, as long as the tool isn't killed or frozen. They say what can't go wrong, so they'd also hold of a program that aborted every firing, or never turned the element on. It's the tests that show a good firing runs to its end.
 
-- No setpoint is past the hold temperature of its segment, or above the kiln's maximum.
-- The segments run in order, and a firing only finishes after the last. Each ramp ends on the register value that its hold uses, the closest one that doesn't overshoot, and stays there for at least the hold's time.
-- After the first setpoint, each change waits until the clock has moved on by as long as the rate needs, counted from the change before or from the start of its ramp, whichever is later. That the first setpoint is the kiln's own temperature, and that no ramp or hold runs long, is only tested.
-- No change is made while the firing counts itself as paused. That a request pauses or resumes it, and that a pause is left out of a ramp's or a hold's time, is only tested.
-- While the latest reading shows the kiln to be behind, the setpoint doesn't change, no hold begins, no segment ends, and the clock's readings add nothing to a ramp's or a hold's time. That the firing goes on once the kiln has caught up, and the time that it says it waited, are only tested.
-- A step that finds the kiln still behind, `max_wait` or longer after the step or the segment's start that first found it so, ends the firing, paused or not. That it isn't given up on sooner, and that a sensor fault or a runaway comes first, is only tested.
-- Whether a firing finishes or aborts, its last write is element-off, and the log is closed after that. It counts as off only if the controller took the command. No wait between attempts is over 200 ms. That there are five, and that they're no closer, is only tested.
-- Each setpoint is written by a step, and the element isn't turned on until one has succeeded. A step succeeds only if it got a status of 0, and a finite reading within the runaway margin. Refusing a reading below -60 is only tested.
-- After a sensor fault, a runaway, a stall, a write that the controller or the log doesn't take, or a request to stop that the firing has heard, nothing is written, logged or waited for before element-off.
-- The firing listens for the operator in every segment, and never asks to wait for more than a second. That a step comes every second, even in a pause, is only tested, and isn't so while a write to the log or the controller hangs.
-- The program doesn't panic during a firing.
+**The schedule**
 
-Around the firing:
+- A schedule passes the check exactly when it begins with a climb, is within the kiln's limits, and each ramp can follow the one before. No other is fired.
+- A schedule that has an `F` on only some of its rates and temperatures is never fired.
+- A Fahrenheit number converts to the nearest tenth in Celsius, and a Celsius one is left as it is. Converting refuses just the temperatures below `32F`, never reverses the order of two temperatures, and never turns a slow rate into 0. The other rules go by the converted numbers, which can be up to 0.045 from the exact ones.
 
-- A schedule passes the check exactly when it's within the kiln's limits and each ramp can follow the one before. No other can be fired, and only a firing writes a setpoint or turns the element on.
-- A schedule that has an `F` on some of its rates and temperatures, and not on others, is never fired. Splitting the file into lines and words, and the refusal's line, words and exit code, are only tested.
-- Converting from Fahrenheit gives the nearest tenth in Celsius, refuses exactly the temperatures below `32F`, never reverses the order of two temperatures, and only gives a rate of 0 for 0. A Celsius number is left as it is. Reading the digits, and that each segment gets its own converted rate and temperature, are only tested. The rules above go by the converted numbers, which can be up to 0.045 from the exact ones.
-- A register's word only comes from a read of its two bytes that succeeded, and a command only counts as taken if its write succeeded. Neither counts unless a check found that the file is still the controller, and nothing but element-off is written unless one has just found that. That the check notices one that's been removed, replaced or wiped is only tested.
-- A row only counts as logged if its write succeeded, whether or not it's shown, and the log only counts as saved at its close if the sync succeeded.
-- If a firing finds the kiln more than the runaway margin above its setpoint, or stalled above it, the log never says just "element off", the last message is to cut the power, and the exit code is 4. What the log says in its place, and which of the two warnings is given, is only tested.
-- `fire` only takes charge of a controller after the schedule has passed its check, the lock has been taken and the check for the signature has passed. That the lock keeps another run out, and that the check refuses other files, is only tested.
-- Once it has taken charge, it doesn't return without sending element-off, and the exit code is 4 unless the controller took its last write. The messages and the exit code of 2 for a log that can't be started are only tested.
-- A firing's outcome gives the exit code 4 exactly when the element may be on or the kiln was too hot, and 0 exactly when it finished, with the element off and the log saved. Noticing that a lost last row or a failed close leaves the log incomplete is only tested.
+Reading the two files is only tested, and that includes giving each segment its own converted rate and temperature.
 
-The proofs stop at the clock, the files and the half float. They take the clock's readings as true. They decode a half float from its bits, and tests compare that with the library for every word. They would also hold of a program that aborted every firing, or never turned the element on, so it's the tests that show a good firing runs to its end, with schedules of up to eight segments checked step by step.
+**Ramps and holds**
 
-These are only tested too: the rest of reading the two files, the register offsets, the real clock, the signals, the log's contents, the progress lines and the simulator. It has never run a real kiln.
+- No setpoint is past its segment's hold temperature, or above the kiln's maximum.
+- The segments run in order, and a firing only finishes after the last.
+- Each ramp ends on the register value that its hold uses, the closest one that doesn't overshoot, and stays there for at least the hold's time.
+- The setpoint never changes faster than its ramp's rate. That the first one is the kiln's own temperature is only tested.
+- The setpoint doesn't change during a pause. That a request pauses or resumes the firing is only tested.
+- While the latest reading shows the kiln to be behind, the schedule's clock stops, the setpoint doesn't change, no hold begins and no segment ends.
+
+It's only tested that a ramp or a hold is made longer by the whole of a pause or a wait, that it goes on afterward, and that it doesn't otherwise run long.
+
+**When something goes wrong**
+
+- Every setpoint is followed by a reading. The firing only goes on if the status is 0, and the reading is a finite number within the `runaway` margin. The element isn't turned on until a reading has passed. Refusing one below -60 is only tested.
+- A step that finds the kiln has been behind for `max_wait` ends the firing, even in a pause. That it isn't given up on sooner, and that a sensor fault or a runaway is reported first, is only tested.
+- The firing listens for the operator in every segment, and never sleeps for more than a second at a time. That a step comes every second is only tested, and isn't so while a write hangs.
+- After a sensor fault, a runaway, a stall, a failed write to the controller or the log, or a request to stop that it has heard, the firing sends element-off before it writes, logs or waits for anything else.
+- Whether a firing finishes or aborts, its last write is element-off, and the log is closed after that. The five attempts, 200 ms apart, are only tested.
+- If a firing aborts because the kiln is too hot, the last message is to cut the power, and the exit code is 4. That the log warns of it too is only tested.
+- `fire` doesn't panic during a firing.
+
+**The controller and the log**
+
+- `fire` only takes charge of a controller once the schedule has passed, and it has the lock and has found the signature. Only a firing writes a setpoint or turns the element on.
+- Once `fire` has taken charge, it never exits without trying element-off, even if it can't start its log. If the controller didn't take it, the exit code is 4.
+- The exit code that's chosen for a firing is 0 exactly when it finished, with the element off and the log saved. That the tool then exits with that code, and notices trouble with the log's last rows or its close, is only tested.
+- A failed read of a register never passes for a reading, and a failed write never counts as taken. The log never hides a failed write or sync from the firing.
+- A read or a write only counts if a check finds that the file is still the controller. Nothing but element-off is sent unless a check has just found that.
+
+It's only tested that the lock keeps another run out, that the checks notice a wrong, removed or replaced file, and that element-off is still sent to one that's been lost. Any file of ten bytes or more that begins with `KC` passes for a controller.
+
+**Where the proofs stop**
+
+They take the clock's readings as true. They decode a half float from its bits, and tests compare that with the library for every word. The register offsets, the signals, the log's contents, the progress lines, the simulator, and the other messages and exit codes are only tested. It has never run a real kiln.
