@@ -42,3 +42,37 @@ Each of these could hurt a user, and each was seen. The simulations use examples
 - Standard output closed, full, hung up, stopped by Ctrl-S, and stalled as a Unix or TCP socket. Steps stayed about a second apart, and the exit code was unchanged.
 - A controller that's a link, a pipe or a folder, or is cut short in use. Cut to 2, 8 or 9 bytes, it aborts with 3 and not 4, since element-off makes the file whole again.
 - A log that hits a size limit, or is renamed, removed or replaced in use. For the last two, the firing goes on, and only says at its end that the log is incomplete.
+
+## 2027-01-07, a second look, at fb57696
+
+The code is the same as above, so that review's bugs and gaps still stand. This one used the release build.
+
+### Bugs
+
+None found.
+
+### For the owner to decide
+
+Each was seen, and none is listed above. FIRE is as above, and the simulations use examples/studio.kiln unless they say otherwise.
+
+- **Through `tee`, Ctrl-C loses the warning to cut the power.** Run `FIRE 2>&1 | tee out`, rename `registers` and press Ctrl-C at once, so that element-off doesn't count as taken. Ctrl-C ends `tee` too, so neither the screen nor `out` gets the warning, and only the log says "the element may still be on". With `tee -i` it's shown. Decide this along with bug 1 above.
+- **A freeze that outlasts the last hold ends in "finished", with no fresh reading.** Fire `climb 3600/h to 20 hold 3s`, send SIGSTOP, set the thermocouple to 900, and send SIGCONT 4 seconds later. It says "element off" and "finished", and exits with 0. README.md makes no promise for a frozen tool, but should it read the kiln once more before it finishes?
+- **No reading is compared with `max_temperature`, and any `runaway` is accepted.** With a limit of 1,300, `runaway 4000` and no `lag`, `climb 300/h to 1,220 hold 10m` with `--fault stuck-relay` reaches 2,220 and exits with 0.
+- **A slow kiln is aborted, and not waited for, if `runaway` is less than a step above `lag`.** With `lag 5` and `runaway 5.5`, `climb 150/h to 1,220` with `--climbs 100` waits for ten hours and then aborts at 1,024. With `runaway 6` it finishes. `check` accepts both, and README.md only warns of a `runaway` that's itself smaller than a step.
+- **Starting again during an anneal heats the ware back to the top.** With the kiln at 482 and a new log, `climb 300/h to 804` and `cool 150/h to 482 hold 1h` starts climbing from 482, with no warning. A schedule can't begin with a cool, so to finish an anneal it has to be rewritten as a climb.
+- **`hold 1.30h` is 1 hour 18 minutes.** Someone who's used to a controller that takes hours and minutes as `1.30` would mean 12 minutes more. `check` does show 1:18:00.
+- **A pause has no limit.** `climb 300/h to 1,220 hold 10m` with `--pause-at 4h5m --pause-for 12h` keeps the ware at 1,220 for 12 hours more, and exits with 0.
+- **A pause that's sent straight after a resume is lost.** In a pause, `kill -USR2 PID; kill -USR1 PID` left the firing running, 20 times out of 20. With 10 ms between them it ended up paused every time.
+- **A rehearsal can test nothing, and not say so.** `climb 300/h to 200` with `--fault stuck-relay` finishes with 0, since it's over before the fault's default time of 1h. `--fault-at` without `--fault` and `--pause-for` without `--pause-at` are ignored. Of two `--kiln` or `--fault` options, only the last counts.
+- **A cool to below the room's temperature passes `check`, and ends in a false alarm.** `climb 300/h to 600` and `cool full to 0` says to cut the power and exits with 4, with the kiln at 20.
+
+### What else was tried, and found sound
+
+- 120 real-time runs of `fire` against a slow kiln with a noisy reading, random pauses and dying elements. Each log was checked for overshoot, rate, holds, waits, stalls and the time between steps.
+- 2,500 Celsius schedules, two in five with a character changed, against the build from before Fahrenheit. Output, exit codes and logs were the same. Where nothing waited, `check`'s total was within a second of `simulate`'s.
+- The 24 given cases, and test/fire.py, on the release build.
+- 35 spellings of a hold. Files in Latin-1 or UTF-16, joined together, swapped, piped in or given by a name that isn't UTF-8.
+- A log that's a dangling link, a device, a folder or the schedule. A second run through a hard or symbolic link. The folder renamed, and the schedule and limits changed, during a firing.
+- Standard input, output and error closed, alone and together. Output that fills partway through a line, a stalled pipe that's shared with another writer, and a terminal that's never read.
+- Signals that were ignored or blocked at the start, `nohup`, `timeout`, Ctrl-C held down while element-off is retried, and limits of 4 to 13 open files. Under `nohup`, SIGHUP doesn't abort.
+- 120,000 pauses and resumes in one firing, with no growth in memory or open files, and a 30-day hold (`simulate` 6 s).
