@@ -17,6 +17,7 @@
 11. While the kiln is behind, the setpoint doesn't change, no hold's time counts and no segment ends.
 12. A kiln that stays behind for `max_wait` ends the firing, even during a pause.
 13. A schedule that mixes Fahrenheit and Celsius is never fired.
+14. Either warning to cut the power reaches `fire`'s terminal, wherever its output goes. Neither that nor the reminder at Ctrl-Z holds up a step or element-off.
 
 ## Other rules
 - A schedule begins with a climb, which starts at the kiln's own temperature. If the kiln is already past that hold, it starts at the hold, or aborts without heating if the gap is beyond the `runaway` margin.
@@ -44,6 +45,7 @@
 - A log never replaces an existing file. A controller that another run is firing is refused, and so is a file without the signature.
 - `fire` takes charge of a controller when it has the lock and has found the signature. If it then can't start its log, for any reason, it writes element-off and no other register, and prints nothing on standard output. It reports the trouble with the log, says that no firing was started and exits with 2, or if element-off isn't taken, warns that the element may still be on and exits with 4.
 - If the controller's file is removed, renamed or replaced during a firing, or loses its signature, the firing aborts. Element-off, and nothing else, is still sent to the file that was opened, but doesn't count as taken.
-- If standard error is stalled, the tool waits to give its last message. Element-off has been tried by then.
+- If standard error is stalled, the tool waits to give its last message, and `fire` waits for a stalled terminal to take a warning. Element-off has been tried by then, and a stall in one doesn't keep the warning from the other.
+- A reminder that the terminal can't take at once is tried again at least once a second, while the firing lasts. With no terminal, there's none.
 - Progress lines are dropped or cut short if standard output is closed, or in `fire` if it stalls. The firing goes on, and its exit code is the same.
 - The simulated kiln rises and falls at up to twice its limits, or at `--climbs` and `--cools` degrees an hour, in faults too. Each takes a number as in the kiln file, which may be 0. After `--fault stuck-thermocouple`, the reading stays as it was at that moment, with a status of 0.

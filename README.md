@@ -23,6 +23,16 @@ Runs ramp-and-hold firing schedules on an invented kiln controller whose setpoin
 
 It exits with 0 if all went well, 1 if the schedule or the limits are refused, 2 for a wrong option or trouble with a file, 3 after an abort, and **4 if you have to cut the kiln's power**. That's when the controller didn't take element-off, or the firing aborted because the kiln was too hot. The tool can't see the relay, so a kiln that's slow to cool, or was hot to begin with, gets the same warning as one whose relay is stuck.
 
+## Pipes and scripts
+
+`fire` gives the warning to cut the power on standard error, and if that goes anywhere but its terminal, on the terminal too. So it shows twice through `2>&1 | tee out`.
+
+**From a script, the keys only work until the first Ctrl-Z.** That pauses the firing, but it also stops the script. The shell says `Stopped` and takes the keyboard, so no later Ctrl-Z or Ctrl-C reaches `fire`, which is still running with the element on. So at each Ctrl-Z that it gets, `fire` writes this to the terminal, with its own process number:
+
+    kiln: the element is still on. To abort, run: kill 1234
+
+To resume, run `kill -USR2 1234`. Ctrl-Z stops `tee` too, so its progress lines stop, and the shell says `Stopped` once `fire` has ended.
+
 ## Schedules in Fahrenheit
 
 Put a capital `F` straight after every rate and temperature, with no space and no degree sign:
@@ -43,7 +53,7 @@ To rehearse a slow kiln, give `simulate` the degrees an hour that it can rise an
 ## What it can't catch
 
 - **There's no watchdog.** If the tool is killed or frozen, its computer sleeps or dies, or its log hangs, the element stays on, at the last setpoint. After a kill, running the same command turns it off: it finds that the log exists, writes element-off and exits with 2. A frozen run still has the controller's lock, so kill it first.
-- SIGSTOP, SIGTTOU and SIGABRT can't be caught, and so leave the element on too. The progress lines bring on SIGTTOU in the background of a terminal that has `stty tostop`, unless the tool was started after `trap '' TTOU`.
+- SIGSTOP, SIGTTOU and SIGABRT can't be caught, and so leave the element on too. The progress lines bring on SIGTTOU in the background of a terminal that has `stty tostop`, unless the tool was started after `trap '' TTOU`. So as not to risk that, on such a terminal Ctrl-Z only gets its reminder if `fire` is the first command of the foreground job, which it isn't in a script. In the background there, the warning to cut the power waits for `fg`.
 - **A kiln that creeps on is waited for however long it takes.** Each step that finds it no longer behind starts `max_wait` afresh, so nothing limits a firing's length, or the time that the ware spends near the top.
 - **A schedule with no `F` at all is taken as Celsius.** If it was meant as Fahrenheit, only the kiln's limits can refuse it.
 - **A stuck reading isn't noticed during a hold or a pause,** unless the kiln is behind. It only shows once the setpoint has moved away from it.
@@ -92,6 +102,7 @@ It's only tested that a ramp or a hold is made longer by the whole of a pause or
 - After a sensor fault, a runaway, a stall, a failed write to the controller or the log, or a request to stop that it has heard, the firing sends element-off before it writes, logs or waits for anything else.
 - Whether a firing finishes or aborts, its last write is element-off, and the log is closed after that. The five attempts, 200 ms apart, are only tested.
 - If a firing aborts because the kiln is too hot, the last message is to cut the power, and the exit code is 4. That the log warns of it too is only tested.
+- Whenever `fire` exits with 4, it has either found that standard error is its terminal, or tried to write to the terminal. What then shows there is only tested, and so is the reminder at Ctrl-Z.
 - `fire` doesn't panic during a firing.
 
 **The controller and the log**

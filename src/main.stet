@@ -9,7 +9,7 @@ import unix { Process }
 import ./controller { Controller }
 import ./device { Device, NotAController }
 import ./firing { Outcome }
-import ./journal { Journal }
+import ./journal { Abort, Journal }
 import ./limits
 import ./lines { Mistake }
 import ./live { Live }
@@ -17,8 +17,10 @@ import ./log_file { LogFile }
 import ./operator { Operator }
 import ./plan { Plan }
 import ./progress { Progress }
+import ./reminder { Reminder }
 import ./report
 import ./schedule
+import ./screen
 import ./simulation { Breakdown, Cue, Simulation, Speed }
 
 // So the claims of these two cover every write that the program makes to a controller.
@@ -113,14 +115,15 @@ fn run_firing(checked: Plan, options: Fire) -> Outcome {
     with Controller = Device.open(options.controller.path()) {
       log = LogFile.create(options.log.path(), "firing at {Clock.now()}") catch error {
         // A run that was killed leaves its log behind, and its element on.
-        with Operator = Live { queue, began: Clock.monotonic() } {
+        with Operator = Live { queue, began: Clock.monotonic() }, Operator = Reminder {} {
           fail NotStarted { error, is_element_off: firing.turn_off() }
         }
       }
 
       with Journal = take log,
           Journal = Progress { period: 1m, patience: 100ms },
-          Operator = Live { queue, began: Clock.monotonic() } {
+          Operator = Live { queue, began: Clock.monotonic() },
+          Operator = Reminder {} {
         firing.fire(checked)
       }
     }
@@ -128,6 +131,13 @@ fn run_firing(checked: Plan, options: Fire) -> Outcome {
 }
 
 const element_warning = "THE ELEMENT MAY STILL BE ON. Cut the kiln's power."
+const heating_warning = "THE KILN MAY STILL BE HEATING. Cut the kiln's power."
+
+table warning_for(is_element_off: Bool, abort: Abort?) -> Str? {
+  false | _                       => element_warning
+  true  | some(:too_hot(_, _, _)) => heating_warning
+  true  | _                       => none
+}
 
 // Reports all that went wrong. The exit code is that of the worst, which comes last.
 fn conclude(outcome: Outcome) -> u8 {
@@ -140,19 +150,38 @@ fn conclude(outcome: Outcome) -> u8 {
     exit_code = complain(3, "aborted: {report.describe_abort(abort)}")
   }
 
-  if not outcome.is_element_off {
-    exit_code = complain(4, element_warning)
-  } else if outcome.abort is some(:too_hot(_, _, _)) {
-    exit_code = complain(4, "THE KILN MAY STILL BE HEATING. Cut the kiln's power.")
+  if warning_for(outcome.is_element_off, outcome.abort) is some(warning) {
+    exit_code = complain(4, warning)
   }
 
   exit_code
 }
 
 fn conclude_unstarted(failure: NotStarted) -> u8 {
+  claim (result == 4) == not failure.is_element_off
+
   _ = complain(2, failure.error.unquoted())
   if not failure.is_element_off { return complain(4, element_warning) }
   complain(2, "no firing was started, and the element was told to turn off")
+}
+
+spec fn is_terminal_warned() -> Bool {
+  screen.is_standard_error returned true
+    or last screen.try_to_show returned true
+    or screen.show called
+}
+
+// Runs `tell_standard_error`, and sees that its warning also reaches the terminal. Either of them
+// may be stalled, so the terminal is tried first, but only waited for afterward.
+fn warn_terminal(warning: Str?, tell_standard_error: fn() -> u8) -> u8 {
+  claim warning is none or is_terminal_warned()
+
+  message = warning else return tell_standard_error()
+  line = "kiln: {message}"
+  is_covered = screen.is_standard_error() or screen.try_to_show(line)
+  exit_code = tell_standard_error()
+  if not is_covered { screen.show(line) }
+  exit_code
 }
 
 fn run(command: Command) -> u8 {
@@ -162,7 +191,10 @@ fn run(command: Command) -> u8 {
       0
     }
     :simulate(file, options) => conclude(run_simulation(load_plan(file, options.kiln), options))
-    :fire(file, options) => conclude(run_firing(load_plan(file, options.kiln), options))
+    :fire(file, options) => {
+      outcome = run_firing(load_plan(file, options.kiln), options)
+      warn_terminal(warning_for(outcome.is_element_off, outcome.abort), () => conclude(outcome))
+    }
   }
 }
 
@@ -181,6 +213,9 @@ fn main() -> u8 {
   claim after Device.open returned _ { Device.write(_, :element, 0) called }
   claim not Device.open returned _ or last Device.write returned :done or result == 4
 
+  // Whenever `fire` says to cut the power, the terminal gets that too.
+  claim not Device.open returned _ or result != 4 or is_terminal_warned()
+
   // It takes charge of none for a wrong option, or a schedule or limits that it can't use.
   claim before Device.open(_) { load_plan returned _ }
 
@@ -194,7 +229,8 @@ fn main() -> u8 {
     match e {
       Refused(refused) => complain(1, refused.message)
       NotAController(_) => complain(2, "--controller isn't a kiln controller's registers")
-      NotStarted(failure) => conclude_unstarted(failure)
+      NotStarted(failure) =>
+        warn_terminal(warning_for(failure.is_element_off, none), () => conclude_unstarted(failure))
       io.Error(error) => complain(2, error.unquoted())
     }
   }

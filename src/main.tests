@@ -154,7 +154,7 @@ test "an abort has its own exit code, and so has an element that may be on" with
   })
 }
 
-const heating_warning = "kiln: THE KILN MAY STILL BE HEATING. Cut the kiln's power.\n"
+const heating_warning_line = "kiln: THE KILN MAY STILL BE HEATING. Cut the kiln's power.\n"
 
 // How a command ends if the kiln gets too hot at `time`, after it has shown `before`.
 fn too_hot(before: Str, time: Str, reading: Str, setpoint: Str) -> CommandResult {
@@ -162,7 +162,7 @@ fn too_hot(before: Str, time: Str, reading: Str, setpoint: Str) -> CommandResult
   CommandResult {
     exit_code: 4,
     stdout: "{before} {time}  element off, but the kiln may still be heating\n {time}  {abort}",
-    stderr: "kiln: {abort}{heating_warning}",
+    stderr: "kiln: {abort}{heating_warning_line}",
   }
 }
 
@@ -371,7 +371,7 @@ test "a kiln that stalls in a cool gets the warning" with scenarios {
       == CommandResult {
         exit_code: 4,
         stdout: "{shown} 0:21:41  {abort}",
-        stderr: "kiln: {abort}{heating_warning}",
+        stderr: "kiln: {abort}{heating_warning_line}",
       }
   })
 }
@@ -686,7 +686,7 @@ test "a kiln that's too hot gets the warning last, even if the log is incomplete
     expect process.wait_for_exit(1.1s) == 4 and element_word() == 0
     expect process.stderr()
       .starts_with("kiln: the log is incomplete\nkiln: aborted: the kiln is at")
-    expect process.stderr().ends_with(heating_warning)
+    expect process.stderr().ends_with(heating_warning_line)
   })
 }
 

@@ -148,10 +148,12 @@ for redirection, times in [
     (f"> {other_terminal} 2>&1", 1),
     ("2>&1 | tee errors", 2),
 ]:
-    for mishap, warning in [(Shell.overheat, HEATING), (Shell.unplug, STILL_ON)]:
-        with Shell() as shell:
-            shell.fire(f"{FIRE} {redirection}")
-            mishap(shell)
+    with Shell() as hot, Shell() as unplugged:
+        hot.fire(f"{FIRE} {redirection}")
+        unplugged.fire(f"{FIRE} {redirection}")
+        hot.overheat()
+        unplugged.unplug()
+        for shell, warning in [(hot, HEATING), (unplugged, STILL_ON)]:
             shell.expect_exit(4)
             assert shell.screen.count("Cut the") == shell.screen.count(warning) == times, shell.screen
             assert "errors" not in redirection or shell.read("errors").endswith(f"{warning}\n")
@@ -201,6 +203,15 @@ with Shell() as shell:
     shell.set_flow(termios.TCOON)
     shell.expect_exit(4)
     assert shell.screen.count(HEATING) == 1, shell.screen
+
+# A reminder that the terminal can't take at once isn't lost.
+with Shell() as shell:
+    shell.fire(f"{FIRE} > out")
+    shell.set_flow(termios.TCOOFF)
+    shell.type(CTRL_Z)
+    shell.wait_for_log("paused")
+    shell.set_flow(termios.TCOON)
+    shell.wait_for_screen(REMINDER)
 
 # With tostop, a write from the background would freeze the firing.
 with Shell() as shell:
