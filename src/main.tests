@@ -276,6 +276,38 @@ test "a kiln that's exactly at the margin is sound" with scenarios {
   })
 }
 
+const short_soak = """
+   0:00:00  setpoint 20.0, kiln 20.0
+   0:00:00  element on
+   0:00:00  climb 225/h to 50
+   0:08:00  hold at 50 for 0:01:00
+
+  """
+
+test "a relay that sticks in the last second gets the warning" with scenarios {
+  with_tool(() => {
+    write_file("soak", "climb 225/h to 50 hold 1m\n")
+    expect run_command(
+      "simulate soak --kiln studio --log out --climbs 36000 --fault stuck-relay --fault-at 8m55s"
+    ) == too_hot(short_soak, "0:09:00", "100.0", "50.0")
+  })
+}
+
+test "a thermocouple that opens in the last second aborts" with scenarios {
+  abort = "aborted: the thermocouple is open\n"
+  with_tool(() => {
+    write_file("soak", "climb 225/h to 50 hold 1m\n")
+    expect run_command(
+      "simulate soak --kiln studio --log out --fault open-thermocouple --fault-at 539500ms"
+    )
+      == CommandResult {
+        exit_code: 3,
+        stdout: "{short_soak} 0:09:00  element off\n 0:09:00  {abort}",
+        stderr: "kiln: {abort}",
+      }
+  })
+}
+
 fn rehearse(schedule_text: Str, options: Str) -> CommandResult {
   write_file("trial", schedule_text)
   write_file("patient", patient_kiln)

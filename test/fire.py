@@ -93,6 +93,18 @@ with Firing("runaway", "climb 1/h to 1022 hold 1h") as firing:
         element="element off, but the kiln may still be heating",
     )
 
+# The kiln runs away while the tool is frozen, and the hold is over by the time that it thaws.
+with Firing("frozen", "climb 1/h to 1022 hold 3s") as firing:
+    firing.wait_for("hold at 1022 for 0:00:03")
+    firing.process.send_signal(signal.SIGSTOP)
+    firing.put(THERMOCOUPLE, "<e", 1100)
+    time.sleep(3.5)
+    firing.process.send_signal(signal.SIGCONT)
+    firing.expect_end(
+        4, "aborted: the kiln is at 1100.0, too far from the setpoint of 1022.0",
+        element="element off, but the kiln may still be heating",
+    )
+
 # The same command leaves a live firing alone, and turns the element off once that's been killed.
 with Firing("killed", "climb 1/h to 1022 hold 1h") as firing:
     firing.wait_for("element on")
