@@ -104,6 +104,9 @@ pub fn fire(plan: Plan) -> Outcome {
     Firing.begin.calls.size == plan.segments.size and is_segment_over(plan)
   }
 
+  // However long ago the last step was, it only finishes on a good reading taken after all of them.
+  claim if result.abort is none { has_passed_since_last_segment() }
+
   // No write is past the hold temperature of the segment that it's made in.
   claim before Controller.write(register, word) {
     register == :element
@@ -183,6 +186,7 @@ fn run(plan: Plan) {
   claim (fails Abort.too_hot(_, _, _)) == has_run_hot()
   claim if succeeds { not has_gone_wrong() and has_asked_in_every_segment() }
   claim if succeeds { not is_kiln_behind(plan.limits) }
+  claim if succeeds { has_passed_since_last_segment() }
   claim if succeeds {
     Firing.begin.calls.size == plan.segments.size and is_segment_over(plan)
   }

@@ -47,6 +47,17 @@ spec fn is_segment_over(plan: Plan) -> Bool {
     and (segment.hold <= 0s or has_clock_reached(timed.now.micros() + segment.hold.micros()))
 }
 
+// Whether the kiln has been read since every ramp and hold ended, and the latest reading passed
+// against the setpoint that's in the register.
+spec fn has_passed_since_last_segment() -> Bool {
+  (after Firing.follow returned _ { controller.read_temperature returned _ })
+    and (after Firing.hold returned _ { controller.read_temperature returned _ })
+    and last controller.read_temperature returned latest
+    and last check_for_runaway(written, reading, _) returned _
+    and reading == latest
+    and register_holds(written)
+}
+
 spec fn has_asked_in_every_segment() -> Bool {
   after Firing.begin(_, _) returned _ { Operator.wait called }
 }
