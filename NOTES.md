@@ -18,6 +18,7 @@
 12. A kiln that stays behind for `max_wait` ends the firing, even during a pause.
 13. A schedule that mixes Fahrenheit and Celsius is never fired.
 14. Either warning to cut the power reaches `fire`'s terminal, wherever its output goes. Neither that nor the reminder at Ctrl-Z holds up a step or element-off.
+15. A firing only finishes on a good reading taken after its last segment.
 
 ## Other rules
 - A schedule begins with a climb, which starts at the kiln's own temperature. If the kiln is already past that hold, it starts at the hold, or aborts without heating if the gap is beyond the `runaway` margin.
@@ -37,8 +38,9 @@
 - A step that finds the kiln still behind, after `max_wait` or longer without a break, aborts with `the kiln has stalled at 34.9, with the setpoint at 40.0`. Pauses count toward that. A sensor fault or a runaway at the same step comes first.
 - `full` in place of a rate stands for the kiln's `max_climb` or `max_cool`, and is shown as that rate everywhere. It's refused if that limit is 0, or if the kiln file has no `lag`.
 - A sensor fault is any status but 0, a register that can't be read, or a reading that's infinite, not a number or below -60.
+- The reading after the last segment comes after any `waited` line, and aborts as a step's would, except that being behind no longer matters. It writes no setpoint, and has no row in the log.
 - One bad reading aborts, with no grace period. Without `lag`, that includes a kiln that cools more slowly than its schedule, once it's beyond the `runaway` margin.
-- A kiln is too hot when it's more than `runaway` above the setpoint, at the start, in a ramp, in a hold or in a pause, or when it has stalled above the setpoint. The log then says "element off, but the kiln may still be heating", and the warning to cut the power is the last line on standard error. If element-off isn't taken, the only warning is that the element may still be on.
+- A kiln is too hot when it's more than `runaway` above the setpoint, at the start, in a ramp, in a hold, in a pause or at the end, or when it has stalled above the setpoint. The log then says "element off, but the kiln may still be heating", and the warning to cut the power is the last line on standard error. If element-off isn't taken, the only warning is that the element may still be on.
 - A pause keeps the setpoint and the heat, and stops the schedule's clock. It lasts within one run, and a new run begins at the first line.
 - SIGTERM, SIGHUP, SIGPWR and every other signal that would end the tool, and can be caught, abort as Ctrl-C does. So does a write that the controller or the log doesn't take.
 - Element-off is tried five times, 200 ms apart, whatever signals arrive meanwhile. If none is taken, the log says so before it's closed.

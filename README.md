@@ -53,6 +53,7 @@ To rehearse a slow kiln, give `simulate` the degrees an hour that it can rise an
 ## What it can't catch
 
 - **There's no watchdog.** If the tool is killed or frozen, its computer sleeps or dies, or its log hangs, the element stays on, at the last setpoint. After a kill, running the same command turns it off: it finds that the log exists, writes element-off and exits with 2. A frozen run still has the controller's lock, so kill it first.
+- **Nothing watches the kiln after a firing.** It's read once more when the last segment is over, and then the element is turned off and the tool exits. A relay that has stuck, but hasn't yet taken the kiln past a limit, gets no warning.
 - SIGSTOP, SIGTTOU and SIGABRT can't be caught, and so leave the element on too. The progress lines bring on SIGTTOU in the background of a terminal that has `stty tostop`, unless the tool was started after `trap '' TTOU`. So as not to risk that, on such a terminal Ctrl-Z only gets its reminder if `fire` is the first command of the foreground job, which it isn't in a script. In the background there, the warning to cut the power waits for `fg`.
 - **A kiln that creeps on is waited for however long it takes.** Each step that finds it no longer behind starts `max_wait` afresh, so nothing limits a firing's length, or the time that the ware spends near the top.
 - **A schedule with no `F` at all is taken as Celsius.** If it was meant as Fahrenheit, only the kiln's limits can refuse it.
@@ -97,6 +98,7 @@ It's only tested that a ramp or a hold is made longer by the whole of a pause or
 **When something goes wrong**
 
 - Every setpoint is followed by a reading. The firing only goes on if the status is 0, and the reading is a finite number within the `runaway` margin. The element isn't turned on until a reading has passed. Refusing one below -60 is only tested.
+- A firing only finishes on a reading that's taken after its last segment, and passes the same checks. That being behind no longer matters by then is only tested.
 - A step that finds the kiln has been behind for `max_wait` ends the firing, even in a pause. That it isn't given up on sooner, and that a sensor fault or a runaway is reported first, is only tested.
 - The firing listens for the operator in every segment, and never sleeps for more than a second at a time. That a step comes every second is only tested, and isn't so while a write hangs.
 - After a sensor fault, a runaway, a stall, a failed write to the controller or the log, or a request to stop that it has heard, the firing sends element-off before it writes, logs or waits for anything else.

@@ -137,7 +137,8 @@ pub fn fire(plan: Plan) -> Outcome {
 
   claim before Firing.hold(_, _) { not is_kiln_behind(plan.limits) }
   claim before Firing.begin(_, _) { not is_kiln_behind(plan.limits) }
-  claim if result.abort is none { not is_kiln_behind(plan.limits) }
+  claim before Firing.finish(_) { not is_kiln_behind(plan.limits) }
+  claim if result.abort is none { Firing.finish returned _ }
 
   // Whenever time is counted, a kiln that's behind is known to be, so `read_clock` leaves it out.
   claim before Firing.read_clock(firing) {
@@ -185,8 +186,7 @@ fn run(plan: Plan) {
   claim Journal.close never called
   claim (fails Abort.too_hot(_, _, _)) == has_run_hot()
   claim if succeeds { not has_gone_wrong() and has_asked_in_every_segment() }
-  claim if succeeds { not is_kiln_behind(plan.limits) }
-  claim if succeeds { has_passed_since_last_segment() }
+  claim if succeeds { Firing.finish returned _ and has_passed_since_last_segment() }
   claim if succeeds {
     Firing.begin.calls.size == plan.segments.size and is_segment_over(plan)
   }
@@ -222,6 +222,8 @@ fn run(plan: Plan) {
     if segment.hold > 0s { firing.hold(segment) }
     if firing.waited is some(time) { log(:waited(time)) }
   }
+
+  firing.finish()
 }
 
 // The first ramp begins at the kiln's own temperature, or at its hold if the kiln is warmer.
@@ -369,6 +371,12 @@ fn Firing.hold(edit self, segment: Segment) {
 
   log(:hold(segment))
   @keep(segment.hold)
+}
+
+// The last step may be a second old, or far older if the tool was frozen. There's nothing left to
+// wait for, so a kiln that's only behind passes.
+fn Firing.finish(self) {
+  check_for_runaway(@setpoint, controller.read_temperature(), @limits)
 }
 
 // Stays at the setpoint, watching the kiln, until it has lasted for `time` and the schedule's clock

@@ -411,6 +411,20 @@ test "a sensor fault or a runaway comes before a stall at the same step" {
     == "12s aborted: {reason}"
 }
 
+test "the reading after the last segment aborts as a step's would, unless it's only behind" {
+  (reading, ending) = each(
+    (97.0, "finished"),
+    (110.0, "finished"),
+    (111.0, "aborted: the kiln is at 111.0, too far from the setpoint of 100.0"),
+    (89.0, "aborted: the kiln is at 89.0, too far from the setpoint of 100.0"),
+    (F64.infinity(), "aborted: the thermocouple's reading is impossible"),
+  )
+
+  told = story("climb 1/h to 100 hold 2s", [(0s, 100.0), (1.5s, reading)])
+  expect told.size == 4 and told.last() == "2s {ending}"
+  expect Journal.record.calls.count(call => call.args.event is :step(_, _)) == 2
+}
+
 type Millis = Int where 0 <= it <= 3000
 type Tenths = Int where 10_200 <= it <= 10_280
 type Pace = Int where 500 <= it <= 3600
