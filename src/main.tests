@@ -308,6 +308,36 @@ test "a thermocouple that opens in the last second aborts" with scenarios {
   })
 }
 
+test "a kiln that's far above its maximum gets the warning, however wide its margin"
+    with scenarios {
+  abort = "aborted: the kiln is at 1351.0, too far above its maximum of 1300.0\n"
+  shown = """
+     0:00:00  setpoint 20.0, kiln 20.0
+     0:00:00  element on
+     0:00:00  climb 300/h to 1,220
+     1:00:00  setpoint 320.0, kiln 319.8
+     2:00:00  setpoint 620.0, kiln 619.5
+     3:00:00  setpoint 920.0, kiln 919.5
+     4:00:00  setpoint 1220.0, kiln 1219.0
+     4:00:00  hold at 1220 for 0:20:00
+     4:10:58  element off, but the kiln may still be heating
+
+    """
+
+  with_tool(() => {
+    write_file("high", "climb 300/h to 1,220 hold 20m\n")
+    write_file("loose", studio_with_margin("400"))
+    expect run_command(
+      "simulate high --kiln loose --log out --fault stuck-relay --fault-at 4h --climbs 720"
+    )
+      == CommandResult {
+        exit_code: 4,
+        stdout: "{shown} 4:10:58  {abort}",
+        stderr: "kiln: {abort}{heating_warning_line}",
+      }
+  })
+}
+
 fn rehearse(schedule_text: Str, options: Str) -> CommandResult {
   write_file("trial", schedule_text)
   write_file("patient", patient_kiln)
