@@ -74,6 +74,12 @@ pub fn fire(plan: Plan) -> Outcome {
       and reading == latest
   }
 
+  // Whatever the margin is, no firing goes on after a reading far above the kiln's maximum.
+  claim if has_read_far_above(plan.limits) { result.abort is some(:too_hot(_, _, _)) }
+  claim before Controller.write(register, word) {
+    not has_read_far_above(plan.limits) or (register == :element and word == 0)
+  }
+
   // Every setpoint is checked against a reading, and the element stays off until one has passed.
   claim never uses Controller.write except [Firing.step, controller.turn_on, controller.turn_off]
   claim before Controller.write(register, word) {

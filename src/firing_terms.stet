@@ -21,6 +21,14 @@ spec fn has_run_hot() -> Bool {
     }
 }
 
+spec fn is_far_above(reading: Reading, limits: Limits) -> Bool {
+  value(reading) > exact(limits.max_temperature) + exact(50)
+}
+
+spec fn has_read_far_above(limits: Limits) -> Bool {
+  any controller.read_temperature returned reading { is_far_above(reading, limits) }
+}
+
 spec fn has_gone_wrong() -> Bool {
   is_kiln_unsafe()
     or Journal.record returned :failed
