@@ -19,6 +19,7 @@
 13. A schedule that mixes Fahrenheit and Celsius is never fired.
 14. Either warning to cut the power reaches `fire`'s terminal, wherever its output goes. Neither that nor the reminder at Ctrl-Z holds up a step or element-off.
 15. A firing only finishes on a good reading taken after its last segment.
+16. No firing goes on after a reading more than 50 above the kiln's maximum.
 
 ## Other rules
 - A schedule begins with a climb, which starts at the kiln's own temperature. If the kiln is already past that hold, it starts at the hold, or aborts without heating if the gap is beyond the `runaway` margin.
@@ -30,17 +31,18 @@
 - A Fahrenheit temperature stands for (F − 32) × 5/9 and a rate for F × 5/9, each to the nearest tenth. That Celsius number is what's checked, shown, logged and fired, and what a refusal for a limit gives. A temperature below `32F` is refused.
 - A schedule's scale is that of its first number, and `full` has none. One that mixes scales is refused, naming the first line with a number in the other scale, ahead of any other mistake in the schedule. A word that isn't a number, or is on a line that isn't shaped like a segment, has no scale, and is refused for that.
 - A hold is optional, and is written like `90s`, `20m` or `1h30m`. Its time starts when the setpoint has arrived and the kiln isn't behind. Times stop counting at about 36,000 years.
-- A kiln file needs `max_temperature`, `max_climb`, `max_cool` and `runaway`. `max_temperature` limits the setpoint, so the kiln itself may be up to `runaway` above it before an abort.
+- A kiln file needs `max_temperature`, `max_climb`, `max_cool` and `runaway`. `max_temperature` limits the setpoint, so the kiln itself may be above it before an abort, by up to `runaway` or 50, whichever is less.
+- A reading more than 50 above `max_temperature` aborts with `the kiln is at 1351.0, too far above its maximum of 1300.0`, from the first reading on. A sensor fault or a runaway in the same reading comes first.
 - It may also have `lag` and `max_wait`, both or neither. `max_wait` is written like a hold. Both must be above 0, and `lag` below `runaway`, or the file is refused, naming the limits concerned.
 - The kiln is behind while its latest reading is more than `lag` below the setpoint in a climb or its hold, or more than `lag` above it in a cool or its hold. That's judged at every step, and as each segment begins. Without `lag`, it's never behind.
 - While it's behind, the schedule's clock stops, and the heat, the steps and their checks go on. The clock runs again from the step that finds it no longer behind, unless paused. Lost time is never made up.
 - The first time in each segment that it's behind, the log and the progress lines say `waiting for the kiln`. If that segment runs to its end, after any hold, they say `waited 0:07:01 for the kiln`, with its whole time behind, leaving pauses out, even if that leaves nothing. In the log, both have the event `wait`.
-- A step that finds the kiln still behind, after `max_wait` or longer without a break, aborts with `the kiln has stalled at 34.9, with the setpoint at 40.0`. Pauses count toward that. A sensor fault or a runaway at the same step comes first.
+- A step that finds the kiln still behind, after `max_wait` or longer without a break, aborts with `the kiln has stalled at 34.9, with the setpoint at 40.0`. Pauses count toward that. A sensor fault, a runaway or a reading too far above the maximum at the same step comes first.
 - `full` in place of a rate stands for the kiln's `max_climb` or `max_cool`, and is shown as that rate everywhere. It's refused if that limit is 0, or if the kiln file has no `lag`.
 - A sensor fault is any status but 0, a register that can't be read, or a reading that's infinite, not a number or below -60.
 - The reading after the last segment comes after any `waited` line, and aborts as a step's would, except that being behind no longer matters. It writes no setpoint, and has no row in the log.
 - One bad reading aborts, with no grace period. Without `lag`, that includes a kiln that cools more slowly than its schedule, once it's beyond the `runaway` margin.
-- A kiln is too hot when it's more than `runaway` above the setpoint, at the start, in a ramp, in a hold, in a pause or at the end, or when it has stalled above the setpoint. The log then says "element off, but the kiln may still be heating", and the warning to cut the power is the last line on standard error. If element-off isn't taken, the only warning is that the element may still be on.
+- A kiln is too hot when it's more than `runaway` above the setpoint or more than 50 above `max_temperature`, at the start, in a ramp, in a hold, in a pause or at the end, or when it has stalled above the setpoint. The log then says "element off, but the kiln may still be heating", and the warning to cut the power is the last line on standard error. If element-off isn't taken, the only warning is that the element may still be on.
 - A pause keeps the setpoint and the heat, and stops the schedule's clock. It lasts within one run, and a new run begins at the first line.
 - SIGTERM, SIGHUP, SIGPWR and every other signal that would end the tool, and can be caught, abort as Ctrl-C does. So does a write that the controller or the log doesn't take.
 - Element-off is tried five times, 200 ms apart, whatever signals arrive meanwhile. If none is taken, the log says so before it's closed.

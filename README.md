@@ -1,6 +1,6 @@
 # kiln
 
-Runs ramp-and-hold firing schedules on an invented kiln controller whose setpoint register is a half float. It checks a schedule against the kiln's limits, writes a setpoint and reads the thermocouple at least once a second, and logs each step as CSV. It can wait for a kiln that doesn't keep up. It turns the element off on a sensor fault, if the temperature runs away, or if the kiln stalls.
+Runs ramp-and-hold firing schedules on an invented kiln controller whose setpoint register is a half float. It checks a schedule against the kiln's limits, writes a setpoint and reads the thermocouple at least once a second, and logs each step as CSV. It can wait for a kiln that doesn't keep up. It turns the element off on a sensor fault, if the temperature runs away or goes more than 50 above the kiln's maximum, or if the kiln stalls.
 
 ## Running it
 
@@ -98,6 +98,7 @@ It's only tested that a ramp or a hold is made longer by the whole of a pause or
 **When something goes wrong**
 
 - Every setpoint is followed by a reading. The firing only goes on if the status is 0, and the reading is a finite number within the `runaway` margin. The element isn't turned on until a reading has passed. Refusing one below -60 is only tested.
+- After any reading more than 50 above the kiln's maximum, nothing but element-off is written, and the firing aborts as too hot. Which reason is given, if there are several, is only tested.
 - A firing only finishes on a reading that's taken after its last segment, and passes the same checks. That being behind no longer matters by then is only tested.
 - A step that finds the kiln has been behind for `max_wait` ends the firing, even in a pause. That it isn't given up on sooner, and that a sensor fault or a runaway is reported first, is only tested.
 - The firing listens for the operator in every segment, and never sleeps for more than a second at a time. That a step comes every second is only tested, and isn't so while a write hangs.

@@ -16,6 +16,9 @@ import ./setpoint { Setpoint, exact, from_half, round_down, value, values_are_in
 // The longest time between two steps. A step rewrites the setpoint even if it hasn't changed.
 const step_period = 1s
 
+// How far a reading may be above the kiln's maximum, whatever its runaway margin is.
+const max_overheat = 50
+
 const off_attempts = 5
 const off_retry_delay = 200ms
 
@@ -68,10 +71,8 @@ pub fn fire(plan: Plan) -> Outcome {
   claim (result.abort is some(:too_hot(_, _, _))) == has_run_hot()
   claim before Journal.record(_, event) { event != :element_off or not has_run_hot() }
 
-  claim before check_for_runaway(_, reading, limits) {
-    limits.runaway == plan.limits.runaway
-      and last controller.read_temperature returned latest
-      and reading == latest
+  claim before check_reading(_, reading, limits) {
+    limits == plan.limits and last controller.read_temperature returned latest and reading == latest
   }
 
   // Whatever the margin is, no firing goes on after a reading far above the kiln's maximum.
@@ -191,6 +192,7 @@ table element_event(is_element_off: Bool, abort: Abort?) -> Event {
 fn run(plan: Plan) {
   claim Journal.close never called
   claim (fails Abort.too_hot(_, _, _)) == has_run_hot()
+  claim if has_read_far_above(plan.limits) { fails Abort.too_hot(_, _, _) }
   claim if succeeds { not has_gone_wrong() and has_asked_in_every_segment() }
   claim if succeeds { Firing.finish returned _ and has_passed_since_last_segment() }
   claim if succeeds {
@@ -205,7 +207,7 @@ fn run(plan: Plan) {
     }
 
     invariant not has_gone_wrong() and has_asked_in_every_segment()
-    invariant firing.setpoint <= hottest
+    invariant firing.setpoint <= hottest and not has_read_far_above(plan.limits)
     invariant Firing.begin.calls.size == index and register_holds(firing.setpoint)
     invariant has_clock_reached(firing.now.micros())
     invariant index == 0 or is_segment_over(plan)
@@ -236,6 +238,8 @@ fn run(plan: Plan) {
 fn start(first: Ramp, limits: Limits) -> Firing {
   proved require first.direction == :climb
   claim (fails Abort.too_hot(_, _, _)) == has_run_hot()
+  claim if has_read_far_above(limits) { fails Abort.too_hot(_, _, _) }
+  claim before Controller.write(_, _) { not has_read_far_above(limits) }
   claim if succeeds { has_clock_reached(result.now.micros()) }
   claim if succeeds {
     not overshoots(first, result.setpoint) and register_holds(result.setpoint)
@@ -259,7 +263,7 @@ fn start(first: Ramp, limits: Limits) -> Firing {
 
   reading = controller.read_temperature()
   setpoint = min(reading, first.hold_setpoint())
-  check_for_runaway(setpoint, reading, limits)
+  check_reading(setpoint, reading, limits)
 
   // The register may still hold an earlier firing's setpoint, so the element goes on second.
   now = Operator.now()
@@ -294,6 +298,8 @@ fn Firing.begin(edit self, segment: Segment) {
 fn Firing.follow(edit self, segment: Segment) {
   proved require not overshoots(segment.ramp, @setpoint) and @kept_for == 0s
   claim (fails Abort.too_hot(_, _, _)) == has_run_hot()
+  claim if has_read_far_above(old @limits) { fails Abort.too_hot(_, _, _) }
+  claim before Controller.write(_, _) { not has_read_far_above(old @limits) }
   claim if succeeds { not has_gone_wrong() and Operator.wait called }
   claim before Controller.write(register, word) {
     not has_gone_wrong()
@@ -339,7 +345,7 @@ fn Firing.follow(edit self, segment: Segment) {
   @keep(0s)
   @step_if_due()
   while segment.ramp.next_step(@setpoint) is some(next) {
-    invariant not has_gone_wrong()
+    invariant not has_gone_wrong() and not has_read_far_above(old @limits)
     invariant @setpoint <= max(old @setpoint, segment.ramp.hold_setpoint())
     invariant writes_end_on(@setpoint) and is_timed_fairly(self, old self)
     invariant Firing.start_timing never called or register_holds(@setpoint)
@@ -366,6 +372,8 @@ fn Firing.follow(edit self, segment: Segment) {
 fn Firing.hold(edit self, segment: Segment) {
   proved require @setpoint == segment.ramp.hold_setpoint()
   claim (fails Abort.too_hot(_, _, _)) == has_run_hot()
+  claim if has_read_far_above(old @limits) { fails Abort.too_hot(_, _, _) }
+  claim before Controller.write(_, _) { not has_read_far_above(old @limits) }
   claim if succeeds { not has_gone_wrong() }
   claim before Controller.write(register, word) { is_rewrite(register, word, old @setpoint) }
   claim @setpoint == old @setpoint and Firing.start_timing never called
@@ -382,13 +390,15 @@ fn Firing.hold(edit self, segment: Segment) {
 // The last step may be a second old, or far older if the tool was frozen. There's nothing left to
 // wait for, so a kiln that's only behind passes.
 fn Firing.finish(self) {
-  check_for_runaway(@setpoint, controller.read_temperature(), @limits)
+  check_reading(@setpoint, controller.read_temperature(), @limits)
 }
 
 // Stays at the setpoint, watching the kiln, until it has lasted for `time` and the schedule's clock
 // is running.
 fn Firing.keep(edit self, time: Duration) {
   claim (fails Abort.too_hot(_, _, _)) == has_run_hot()
+  claim if has_read_far_above(old @limits) { fails Abort.too_hot(_, _, _) }
+  claim before Controller.write(_, _) { not has_read_far_above(old @limits) }
   claim @setpoint == old @setpoint and Firing.start_timing never called
   claim before Controller.write(register, word) { is_rewrite(register, word, old @setpoint) }
   claim if succeeds { @kept_for >= time and @is_running() }
@@ -398,7 +408,7 @@ fn Firing.keep(edit self, time: Duration) {
   claim before Firing.read_clock(firing) { knows_if_behind(firing, old self) }
 
   loop {
-    invariant not has_gone_wrong()
+    invariant not has_gone_wrong() and not has_read_far_above(old @limits)
     invariant writes_end_on(@setpoint)
     invariant is_timed_fairly(self, old self) and is_judged_fairly(self, old self)
 
@@ -438,6 +448,7 @@ fn Firing.obey(edit self, request: Request) {
 // Writes a setpoint, and reads back the thermocouple.
 fn Firing.step(edit self, setpoint: Setpoint) {
   claim (fails Abort.too_hot(_, _, _)) == has_run_hot()
+  claim if has_read_far_above(old @limits) { fails Abort.too_hot(_, _, _) }
   claim if succeeds { @setpoint == setpoint and register_holds(setpoint) }
   claim if succeeds { is_timed_fairly(self, old self) }
   claim if setpoint == old @setpoint { Firing.start_timing never called }
@@ -478,7 +489,7 @@ fn Firing.step(edit self, setpoint: Setpoint) {
   @stepped_at = @now
 
   @reading = controller.read_temperature()
-  check_for_runaway(setpoint, @reading, @limits)
+  check_reading(setpoint, @reading, @limits)
   @check_for_stall()
   log(:step(setpoint, @reading))
   @judge()
@@ -534,15 +545,26 @@ fn Firing.read_clock(edit self) {
   @now = now
 }
 
-fn check_for_runaway(setpoint: Setpoint, reading: Reading, limits: Limits) {
+fn check_reading(setpoint: Setpoint, reading: Reading, limits: Limits) {
+  claim (fails Abort.too_hot(_, _, _))
+    == (is_above(reading, setpoint, exact(limits.runaway)) or is_far_above(reading, limits))
+
   excess = value(reading) - value(setpoint)
   if excess > exact(limits.runaway) { fail Abort.too_hot(:runaway, setpoint, reading) }
+  if value(reading) > exact(limits.max_temperature) + exact(max_overheat) {
+    fail Abort.too_hot(:over_maximum(limits.max_temperature), setpoint, reading)
+  }
+
   if excess < -exact(limits.runaway) { fail Abort.too_cold(:runaway, setpoint, reading) }
 }
 
 // Waiting mustn't hide a worn element or a stuck reading. This goes by the real clock, so that a
 // pause can't either.
 fn Firing.check_for_stall(self) {
+  claim if fails {
+    (fails Abort.too_hot(_, _, _)) == is_above(@reading, @setpoint, 0)
+  }
+
   waiting = @limits.waiting else return
   since = @behind_since else return
   if not @is_behind() or @now - since < waiting.max_wait { return }

@@ -289,9 +289,14 @@ Scripted is Controller {
 
 // Fires a scripted kiln that has a lag of 2, and returns all that the log says of it, leaving out
 // the steps and element-on.
-fn story(text: Str, readings: List<(Duration, F64)>, cues: [Cue] = []) -> List<Text> {
+fn story(
+  text: Str,
+  readings: List<(Duration, F64)>,
+  cues: [Cue] = [],
+  limits: Limits = patient,
+) -> List<Text> {
   with Operator = kiln_at(20.0, cues), Controller = Scripted { readings } {
-    _ = fire(plan.check(schedule.parse(text, patient), patient))
+    _ = fire(plan.check(schedule.parse(text, limits), limits))
   }
 
   expect_safe_ending()
@@ -423,6 +428,34 @@ test "the reading after the last segment aborts as a step's would, unless it's o
   told = story("climb 1/h to 100 hold 2s", [(0s, 100.0), (1.5s, reading)])
   expect told.size == 4 and told.last() == "2s {ending}"
   expect Journal.record.calls.count(call => call.args.event is :step(_, _)) == 2
+}
+
+const loose = Limits { ..patient, max_temperature: 100.5, runaway: 400 }
+const far_above = "aborted: the kiln is at 150.6, too far above its maximum of 100.5"
+
+// These are the first reading, a step's and the one after the last segment.
+test "any reading more than 50 above the maximum aborts, paused or not" {
+  at = each(0s, 2s, 4s)
+  cues: List<Cue> = if at == 2s and each(false, true) { [ask(0.5s, :pause)] } else { [] }
+  expect story("climb 1/h to 100 hold 4s", [(0s, 100.0), (at, 150.625)], cues, loose).last_items(2)
+    == ["{at} element off, but the kiln may still be heating", "{at} {far_above}"]
+  if at == 0s { expect Controller.write.calls.size == 1 }
+}
+
+test "a kiln that's just 50 above its maximum is sound" {
+  expect story("climb 1/h to 100 hold 4s", [(0s, 150.5)], limits: loose).last() == "4s finished"
+}
+
+test "the maximum comes after a sensor fault and a runaway, and before a stall" {
+  (reading, ending) = each(
+    (F64.infinity(), "aborted: the thermocouple's reading is impossible"),
+    (501.0, "aborted: the kiln is at 501.0, too far from the setpoint of 100.0"),
+    (150.625, far_above),
+    (150.5, "aborted: the kiln has stalled at 150.5, with the setpoint at 100.0"),
+  )
+
+  readings = [(0s, 103.0), (10s, reading)]
+  expect story("climb 1/h to 100\ncool 1/h to 99", readings, limits: loose).last() == "10s {ending}"
 }
 
 type Millis = Int where 0 <= it <= 3000

@@ -7,21 +7,19 @@ spec fn setpoint_in(word: u16) -> Setpoint? {
 }
 
 spec fn is_kiln_unsafe() -> Bool {
-  controller.read_temperature failed or check_for_runaway failed or Firing.check_for_stall failed
+  controller.read_temperature failed or check_reading failed or Firing.check_for_stall failed
 }
 
-// Whether a reading was more than the runaway margin above its setpoint, or the kiln stalled above
-// it.
+// Whether a reading was more than the runaway margin above its setpoint, or far above the maximum,
+// or the kiln stalled above its setpoint.
 spec fn has_run_hot() -> Bool {
-  (any check_for_runaway(setpoint, reading, limits) failed _ {
-    value(reading) - value(setpoint) > exact(limits.runaway)
-  })
-    or any Firing.check_for_stall(firing) failed _ {
-      value(firing.reading) > value(firing.setpoint)
-    }
+  (any check_reading(setpoint, reading, limits) failed _ {
+    is_above(reading, setpoint, exact(limits.runaway)) or is_far_above(reading, limits)
+  }) or any Firing.check_for_stall(firing) failed _ { is_above(firing.reading, firing.setpoint, 0) }
 }
 
 spec fn is_far_above(reading: Reading, limits: Limits) -> Bool {
+  opaque
   value(reading) > exact(limits.max_temperature) + exact(50)
 }
 
@@ -61,7 +59,7 @@ spec fn has_passed_since_last_segment() -> Bool {
   (after Firing.follow returned _ { controller.read_temperature returned _ })
     and (after Firing.hold returned _ { controller.read_temperature returned _ })
     and last controller.read_temperature returned latest
-    and last check_for_runaway(written, reading, _) returned _
+    and last check_reading(written, reading, _) returned _
     and reading == latest
     and register_holds(written)
 }
@@ -99,7 +97,7 @@ spec fn trails(
 // The same, of the latest reading and the segment that was begun last.
 spec fn is_kiln_behind(limits: Limits) -> Bool {
   last Firing.begin(_, segment) returned _
-    and last check_for_runaway(written, reading, _) returned _
+    and last check_reading(written, reading, _) returned _
     and trails(limits, segment.ramp.direction, written, reading)
 }
 
@@ -145,7 +143,7 @@ spec fn Firing.is_judged(self) -> Bool {
 }
 
 spec fn Firing.has_latest_reading(self) -> Bool {
-  last check_for_runaway(written, reading, _) returned _
+  last check_reading(written, reading, _) returned _
     and written == @setpoint
     and reading == @reading
 }
@@ -157,7 +155,7 @@ spec fn is_judged_fairly(firing: Firing, before: Firing) -> Bool {
     and firing.limits == before.limits
     and firing.direction == before.direction
     and (firing.has_latest_reading()
-      or (check_for_runaway never called
+      or (check_reading never called
         and firing.setpoint == before.setpoint
         and firing.reading == before.reading))
     and (firing.has_latest_judgment()
@@ -166,10 +164,10 @@ spec fn is_judged_fairly(firing: Firing, before: Firing) -> Bool {
 
 // Like `is_kiln_behind`, for a helper that began as `before`, and may have taken no reading.
 spec fn is_behind_after(before: Firing) -> Bool {
-  if last check_for_runaway(written, reading, _) returned _ {
+  if last check_reading(written, reading, _) returned _ {
     trails(before.limits, before.direction, written, reading)
   } else {
-    check_for_runaway never called
+    check_reading never called
       and trails(before.limits, before.direction, before.setpoint, before.reading)
   }
 }

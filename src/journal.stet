@@ -1,12 +1,13 @@
 // What a firing tells its log.
 import ./controller { Fault, Reading }
 import ./schedule { Segment }
-import ./setpoint { Setpoint }
+import ./setpoint { Degrees, Setpoint }
 
 // How a kiln turned out to be too hot or too cold.
 pub type Cause =
-  | runaway  // It's beyond the margin.
-  | stall    // It's been behind for as long as a firing may wait.
+  | runaway                // It's beyond the margin.
+  | over_maximum(Degrees)  // It's far above this maximum, whatever its setpoint is.
+  | stall                  // It's been behind for as long as a firing may wait.
 
 pub type Abort =
   | fault(Fault)
