@@ -548,6 +548,45 @@ test "a Fahrenheit schedule may go right up to each limit, and no further" with 
   })
 }
 
+test "a Fahrenheit schedule isn't rounded past its temperatures or its rates" with scenarios {
+  timetable = """
+    segment                 holds at  register       ramp     hold       ends
+    climb 55.5/h to 65.5        65.5    0x5418    0:49:11  0:10:00    0:59:11
+    climb 222.2/h to 662.8     662.5    0x612d    2:41:12  0:00:00    3:40:23
+    cool 5.5/h to 104.5        104.5    0x5688  101:27:16  0:00:00  105:07:40
+    cool 0.5/h to 101.7       101.75    0x565c    5:30:00  0:00:00  110:37:40
+    The schedule is within the kiln's limits. Times assume a start at 20 degrees.
+
+    """
+
+  with_tool(() => {
+    write_file(
+      "low",
+      "climb 100F/h to 150F hold 10m\nclimb 400F/h to 1,225F\ncool 10F/h to 220F\ncool 1F/h to 215F\n",
+    )
+    expect run_command("check low --kiln studio") == CommandResult { stdout: timetable }
+  })
+}
+
+test "rounding doesn't get a Fahrenheit number past a limit" with scenarios {
+  (text, message) = each(
+    ("climb 500F/h to 2,372.2F\n", "1: 1,300.2 is above the kiln's limit of 1,300.1"),
+    (
+      "climb 540F/h to 212F\nclimb 540.1F/h to 392F\n",
+      "2: the kiln can't climb at 300.1/h, as its limit is 300/h",
+    ),
+    (
+      "climb 0.1F/h to 70F\n",
+      "1: a rate has to be at least 0.1/h in Celsius, but found \"0.1F/h\"",
+    ),
+  )
+  with_tool(() => {
+    write_file("edge", text)
+    write_file("top", studio.replace("1,300", "1,300.1"))
+    expect run_command("check edge --kiln top") == complaint(1, "edge:{message}")
+  })
+}
+
 test "simulate shows and logs a Fahrenheit schedule as it does its Celsius twin" with scenarios {
   shown = """
      0:00:00  setpoint 20.0, kiln 20.0
