@@ -1,4 +1,6 @@
+import ./lines
 import ./schedule
+import ./setpoint { Degrees }
 
 const studio = Limits { max_temperature: 1300, max_climb: 300, max_cool: 150, runaway: 40 }
 
@@ -33,4 +35,40 @@ test "a ramp is refused if the hold before it was rounded past its target" {
     == "2: can't cool from 1,220.7 to 1,220.3, as the register has no value between them"
   expect complaint("climb 50/h to 1250\ncool 50/h to 1220.3\nclimb 50/h to 1220.7")
     == "3: can't climb from 1,220.3 to 1,220.7, as the register has no value between them"
+}
+
+type Celsius = Int where 2 <= it <= 30_000  // in tenths
+type Nudge = Int where -3 <= it <= 3
+type Limit = max_temperature | max_climb | max_cool
+
+fn tenths(count: Int) -> Degrees {
+  lines.parse_degrees("{count / 10}.{count % 10}") else panic("it's in range")
+}
+
+test "a Fahrenheit number near a limit is refused just when it's above it, by a number that is" (
+  which: Limit,
+  limit: Celsius,
+  nudge: Nudge,
+) {
+  degrees = max(limit * 9 / 5 + nudge, 2)
+  roomy = Limits { max_temperature: 9999, max_climb: 9999, max_cool: 9999, runaway: 40 }
+  (text, limits) = match which {
+    :max_temperature =>
+      ("climb 9F/h to {tenths(degrees + 320)}F", Limits { ..roomy, max_temperature: tenths(limit) })
+    :max_climb =>
+      ("climb {tenths(degrees)}F/h to 212F", Limits { ..roomy, max_climb: tenths(limit) })
+    :max_cool => (
+      "climb 9F/h to 212F\ncool {tenths(degrees)}F/h to 32F",
+      Limits { ..roomy, max_cool: tenths(limit) },
+    )
+  }
+
+  _ = check(schedule.parse(text, limits), limits) catch mistake {
+    numbers = mistake.message.words().filter_map(word => lines.parse_degrees(word.cut('/').0))
+    expect degrees * 5 > limit * 9
+    expect numbers is [given, named] and named == tenths(limit) and given > named
+    return
+  }
+
+  expect degrees * 5 <= limit * 9
 }

@@ -9,6 +9,15 @@ pub data Number { amount: Degrees, scale: Scale }
 
 const freezing_point: Degrees = 32
 
+// Just what a number stands for in Celsius, counted in ninths of a tenth so that none is rounded.
+pub spec fn Number.ninths_as_rate(self) -> Int {
+  if @scale == :celsius { 9 * @amount.units } else { 5 * @amount.units }
+}
+
+pub spec fn Number.ninths_as_temperature(self) -> Int {
+  if @scale == :celsius { 9 * @amount.units } else { 5 * (@amount.units - 320) }
+}
+
 // Whether `tenths` is the whole number that's nearest to `ninths` / 9.
 spec fn is_nearest(tenths: Int, ninths: Int) -> Bool { -4 <= 9 * tenths - ninths <= 4 }
 

@@ -4,7 +4,7 @@ import ./limits { Limits }
 import ./lines { Line }
 import ./ramp { Direction, Ramp, Rate }
 import ./scale { Number, Scale, read_number }
-import ./setpoint { Degrees }
+import ./setpoint { Degrees, exact_tenth, value }
 
 // A ramp, and the hold that follows it. The ramp is in Celsius, however it was written.
 pub data Segment { line_number: Int, ramp: Ramp, hold: Duration }
@@ -23,9 +23,36 @@ spec fn is_mixed(written: [Line]) -> Bool {
   (any line in written { has_fahrenheit(line) }) and (any line in written { has_celsius(line) })
 }
 
+// Whether a ramp's hold doesn't pass the temperature that's written, in whichever scale.
+spec fn keeps_to_target(ramp: Ramp, word: Str) -> Bool {
+  read_number(word) is some(target) and match ramp.direction {
+    :climb => 9 * value(ramp.hold_setpoint()) <= target.ninths_as_temperature() * exact_tenth
+    :cool => 9 * value(ramp.hold_setpoint()) >= target.ninths_as_temperature() * exact_tenth
+  }
+}
+
+spec fn keeps_to_rate(ramp: Ramp, word: Str) -> Bool {
+  word == "full"
+    or (word.strip_suffix("/h") is some(per_hour)
+      and read_number(per_hour) is some(rate)
+      and 9 * ramp.rate.units <= rate.ninths_as_rate())
+}
+
+spec fn keeps_to(segment: Segment, line: Line) -> Bool {
+  line.words is [_, rate, _, target, ..]
+    and keeps_to_rate(segment.ramp, rate)
+    and keeps_to_target(segment.ramp, target)
+}
+
 // The limits only say what a rate of `full` stands for. `plan.check` holds a schedule to them.
 pub fn parse(text: Str, limits: Limits) -> List<Segment> {
   claim if succeeds { not is_mixed(lines.split(text)) }
+
+  // A firing keeps to its ramps, so this makes it keep to the numbers that were written.
+  claim if succeeds {
+    result.size == lines.split(text).size
+      and every at in 0..result.size { keeps_to(result[at], lines.split(text)[at]) }
+  }
 
   written = lines.split(text)
   check_one_scale(written)
@@ -69,6 +96,8 @@ fn scales(line: Line) -> [Scale?; 2] {
 fn rate_scale(word: Str) -> Scale? { read_number(try word.strip_suffix("/h"))?.scale }
 
 fn parse_segment(line: Line, limits: Limits) -> Segment {
+  claim if succeeds { keeps_to(result, line) }
+
   // No number gets past `check_one_scale` unseen.
   claim if succeeds {
     has_fahrenheit(line) == scales(line).has(:fahrenheit)
