@@ -1,15 +1,15 @@
 # Notes
 
 ## Open questions
-- Should a Fahrenheit number ever be rounded up? The nearest tenth can be up to 0.045 past the exact value, as when `100F/h` (55.56) becomes 55.6/h. The ticket says to fire that like a number written in Celsius, so rules 1, 3 and 6 go by the Celsius number that `check` shows, and not by the exact one.
+None.
 
 ## Rules that always hold
-1. Rounding never takes the setpoint past my hold temperature: not above it on a climb, and not below it on a cool.
+1. Rounding never takes the setpoint past the hold temperature that I wrote, in either scale: not above it on a climb, and not below it on a cool.
 2. A ramp ends on the very register value that its hold uses.
-3. The setpoint never changes faster than the rate that I asked for, even after a wait.
+3. The setpoint never changes faster than the rate that I wrote, in either scale, even after a wait.
 4. However a firing ends, the element is told to turn off before the log is closed.
 5. A sensor fault, or a temperature that runs away from the setpoint, ends the firing, even during a pause.
-6. A schedule that's beyond my kiln's limits is never fired.
+6. A schedule that's beyond my kiln's limits, by the numbers that I wrote, is never fired.
 7. A firing that finishes has run every segment in order, and every hold for its full time.
 8. If a firing ends because the kiln is too hot, I'm told to cut the power, and the exit code is 4.
 9. Once `fire` has taken charge of a controller, it never exits of its own accord without telling the element to turn off.
@@ -28,7 +28,7 @@
 - A hold that the register can't store is rounded toward where the ramp came from. `climb … to 1,220.7` holds at 1,220, and `cool … to 1,100.2` holds at 1,101.
 - A number is from 0 to 65,504, with at most one decimal place, and commas only between thousands. A rate is above 0. `#` starts a comment, which ends at any kind of line break, even a lone CR.
 - A capital `F` straight after a schedule's rate or temperature marks it as Fahrenheit, as in `400F/h` and `1,225F`. The number before it is written like any other, so it's at most 65,504. `f`, `°F` and a space before the `F` are refused, and so is an `F` in the kiln file, `--climbs` or `--cools`.
-- A Fahrenheit temperature stands for (F − 32) × 5/9 and a rate for F × 5/9, each to the nearest tenth. That Celsius number is what's checked, shown, logged and fired, and what a refusal for a limit gives. A temperature below `32F` is refused.
+- A Fahrenheit temperature stands for (F − 32) × 5/9 and a rate for F × 5/9, each rounded to a tenth as README.md says. That tenth is what's shown, logged and fired, and what decides whether one ramp can follow another. A refusal for a limit gives that tenth too, or the next one up if only the exact number is above the limit.
 - A schedule's scale is that of its first number, and `full` has none. One that mixes scales is refused, naming the first line with a number in the other scale, ahead of any other mistake in the schedule. A word that isn't a number, or is on a line that isn't shaped like a segment, has no scale, and is refused for that.
 - A hold is optional, and is written like `90s`, `20m` or `1h30m`. Its time starts when the setpoint has arrived and the kiln isn't behind. Times stop counting at about 36,000 years.
 - A kiln file needs `max_temperature`, `max_climb`, `max_cool` and `runaway`. `max_temperature` limits the setpoint, so the kiln itself may be above it before an abort, by up to `runaway` or 50, whichever is less.

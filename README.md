@@ -40,7 +40,13 @@ Put a capital `F` straight after every rate and temperature, with no space and n
     climb 400F/h to 1,225F hold 45m
     cool 150F/h to 900F hold 1h
 
-Each is converted to the nearest tenth in Celsius, and from then on counts as if you'd written that, so the first line is shown, checked and fired as `climb 222.2/h to 662.8`. A temperature below `32F` is refused. So is a schedule that mixes the two scales, at the first line that differs from its first number. `full` goes with either. The kiln file, `--climbs`, `--cools` and all that's shown or logged stay in Celsius.
+Each is converted to a tenth in Celsius, so the first line is shown and fired as `climb 222.2/h to 662.8`. The rules still go by the numbers that you wrote:
+
+- A rate is rounded down, so `100F/h` is `55.5/h`. `0.1F/h` leaves nothing, and is refused.
+- A temperature goes to the nearest tenth, unless the hold's register value would then pass it. In that case it goes to the tenth on the safe side, so a climb to `150F` is to 65.5, and a cool to `220F` is to 104.5.
+- A number that's above a limit before rounding is refused.
+
+A temperature below `32F` is refused. So is a schedule that mixes the two scales, at the first line that differs from its first number. `full` goes with either. The kiln file, `--climbs`, `--cools` and all that's shown or logged stay in Celsius.
 
 ## Waiting for the kiln
 
@@ -80,9 +86,10 @@ These hold whatever the schedule, the readings, the clock and the operator do, a
 
 - A schedule passes the check exactly when it begins with a climb, is within the kiln's limits, and each ramp can follow the one before. No other is fired.
 - A schedule that has an `F` on only some of its rates and temperatures is never fired.
-- A Fahrenheit number converts to the nearest tenth in Celsius, and a Celsius one is left as it is. Converting refuses just the temperatures below `32F`, never reverses the order of two temperatures, and never turns a slow rate into 0. The other rules go by the converted numbers, which can be up to 0.045 from the exact ones.
+- Each segment keeps to the numbers on its own line, in either scale: its hold doesn't pass the exact temperature, its rate isn't above the exact rate, and neither number passes the check if it's above a limit before rounding. So the rules below hold of what you wrote.
+- A Fahrenheit rate is rounded down to a tenth in Celsius, and a temperature goes to the nearest tenth unless its hold would pass it, and otherwise to the tenth on the other side. A Celsius number is left as it is. Converting refuses just the temperatures below `32F`, never reverses the order of two climbs or two cools, and turns no rate but `0.1F/h` into 0.
 
-Reading the two files is only tested, and that includes giving each segment its own converted rate and temperature.
+Reading the two files is only tested. That includes splitting them into words, reading a number's digits, what `full` stands for, and that a segment gets just the converted numbers and not gentler ones.
 
 **Ramps and holds**
 

@@ -3,6 +3,7 @@ import ./limits { Limits }
 import ./lines { Mistake, show }
 import ./ramp { Ramp, overshoots }
 import ./schedule { Segment }
+import ./setpoint { Degrees }
 
 pub type Plan { pub readonly segments: List<Segment>, pub readonly limits: Limits }
   claim @segments.size > 0
@@ -11,13 +12,16 @@ pub type Plan { pub readonly segments: List<Segment>, pub readonly limits: Limit
 pub spec fn is_safe(segments: [Segment], limits: Limits) -> Bool {
   segments.size > 0
     and segments[0].ramp.direction == :climb
-    and (every segment in segments { is_within_limits(segment.ramp, limits) })
+    and (every segment in segments { is_within_limits(segment, limits) })
     and (every i in 1..segments.size { can_follow(segments[i - 1].ramp, segments[i].ramp) })
 }
 
-pub spec fn is_within_limits(ramp: Ramp, limits: Limits) -> Bool {
-  ramp.target <= limits.max_temperature
-    and ramp.rate <= if ramp.direction == :climb { limits.max_climb } else { limits.max_cool }
+pub spec fn is_within_limits(segment: Segment, limits: Limits) -> Bool {
+  max_rate = if segment.ramp.direction == :climb { limits.max_climb } else { limits.max_cool }
+  segment.ramp.target <= limits.max_temperature
+    and segment.target_ceiling <= limits.max_temperature
+    and segment.ramp.rate <= max_rate
+    and segment.rate_ceiling <= max_rate
 }
 
 pub spec fn can_follow(previous: Ramp, next: Ramp) -> Bool {
@@ -38,18 +42,19 @@ pub fn check(take segments: List<Segment>, limits: Limits) -> Plan {
 
   for index, segment in segments {
     previous = segments.get(index - 1)?.ramp
-    problem = limit_problem(segment.ramp, limits) else order_problem(previous, segment.ramp)
+    problem = limit_problem(segment, limits) else order_problem(previous, segment.ramp)
     if problem is some(message) { fail Mistake { line_number: segment.line_number, message } }
   }
 
   Plan { segments, limits }
 }
 
-fn limit_problem(ramp: Ramp, limits: Limits) -> Text? {
-  claim (result is none) == is_within_limits(ramp, limits)
+fn limit_problem(segment: Segment, limits: Limits) -> Text? {
+  claim (result is none) == is_within_limits(segment, limits)
 
-  if ramp.target > limits.max_temperature {
-    return "{show(ramp.target)} is above the kiln's limit of {show(limits.max_temperature)}"
+  ramp = segment.ramp
+  if first_above(limits.max_temperature, ramp.target, segment.target_ceiling) is some(target) {
+    return "{show(target)} is above the kiln's limit of {show(limits.max_temperature)}"
   }
 
   max_rate = match ramp.direction {
@@ -57,8 +62,14 @@ fn limit_problem(ramp: Ramp, limits: Limits) -> Text? {
     :cool => limits.max_cool
   }
 
-  if ramp.rate <= max_rate { return none }
-  "the kiln can't {ramp.direction.name} at {show(ramp.rate)}/h, as its limit is {show(max_rate)}/h"
+  rate = try first_above(max_rate, ramp.rate, segment.rate_ceiling)
+  "the kiln can't {ramp.direction.name} at {show(rate)}/h, as its limit is {show(max_rate)}/h"
+}
+
+// A refusal gives the number that would have been fired, unless rounding took that within the
+// limit.
+fn first_above(limit: Degrees, fired: Degrees, ceiling: Degrees) -> Degrees? {
+  if fired > limit { fired } else if ceiling > limit { ceiling } else { none }
 }
 
 fn order_problem(previous: Ramp?, next: Ramp) -> Text? {

@@ -1,6 +1,5 @@
 import ./lines
 import ./schedule
-import ./setpoint { Degrees }
 
 const studio = Limits { max_temperature: 1300, max_climb: 300, max_cool: 150, runaway: 40 }
 

@@ -38,9 +38,13 @@ pub fn Ramp.hold_setpoint(self) -> Setpoint {
     overshoots(self, other) == if @direction == :climb { other > result } else { other < result }
   }
 
-  match @direction {
-    :climb => round_down(exact(@target))
-    :cool => round_up(exact(@target))
+  hold_for(@direction, @target)
+}
+
+pub fn hold_for(direction: Direction, target: Degrees) -> Setpoint {
+  match direction {
+    :climb => round_down(exact(target))
+    :cool => round_up(exact(target))
   }
 }
 

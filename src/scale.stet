@@ -1,6 +1,7 @@
 // A schedule's numbers, which may be in Fahrenheit, and the Celsius that they stand for.
 import ./lines { parse_degrees }
-import ./setpoint { Degrees }
+import ./ramp { Direction, hold_for }
+import ./setpoint { Degrees, exact, exact_tenth, value }
 
 pub type Scale = celsius | fahrenheit
 
@@ -21,6 +22,20 @@ pub spec fn Number.ninths_as_temperature(self) -> Int {
 // Whether `tenths` is the whole number that's nearest to `ninths` / 9.
 spec fn is_nearest(tenths: Int, ninths: Int) -> Bool { -4 <= 9 * tenths - ninths <= 4 }
 
+// Whether `ceiling` is the lowest tenth that isn't below `ninths`.
+pub spec fn is_ceiling(ceiling: Degrees, ninths: Int) -> Bool {
+  0 <= 9 * ceiling.units - ninths < 9
+}
+
+// Whether a ramp to `target` would hold above this temperature on a climb, or below it on a cool.
+pub spec fn Number.is_passed_by(self, direction: Direction, target: Degrees) -> Bool {
+  held = 9 * value(hold_for(direction, target))
+  match direction {
+    :climb => held > @ninths_as_temperature() * exact_tenth
+    :cool => held < @ninths_as_temperature() * exact_tenth
+  }
+}
+
 pub fn read_number(word: Str) -> Number? {
   claim if result is some(number) { (number.scale == :fahrenheit) == word.ends_with("F") }
 
@@ -31,42 +46,65 @@ pub fn read_number(word: Str) -> Number? {
   Number { amount: try parse_degrees(word), scale: :celsius }
 }
 
-// Returns none below 32F, as Degrees can't be negative.
-pub fn Number.celsius_temperature(self) -> Degrees? {
-  claim match @scale {
-    :celsius => result == @amount
-    :fahrenheit => if result is some(celsius) {
-      @amount >= 32 and is_nearest(celsius.units, (@amount.units - 320) * 5)
-    } else {
-      @amount < 32
+// The tenth that a ramp goes to: the nearest, unless its hold would pass this temperature. Returns
+// none below 32F, as Degrees can't be negative.
+pub fn Number.celsius_target(self, direction: Direction) -> Degrees? {
+  claim (result is none) == (@scale == :fahrenheit and @amount < 32)
+  claim if result is some(target) {
+    not @is_passed_by(direction, target) and -9 < 9 * target.units - @ninths_as_temperature() < 9
+  }
+
+  claim if result is some(target) {
+    every nearest: Degrees {
+      if is_nearest(nearest.units, @ninths_as_temperature()) {
+        target == nearest or @is_passed_by(direction, nearest)
+      }
     }
   }
 
   if @scale == :celsius { return @amount }
-  five_ninths(try Degrees.of(@amount - freezing_point))
-}
-
-pub fn Number.celsius_rate(self) -> Degrees {
-  claim match @scale {
-    :celsius => result == @amount
-    :fahrenheit => is_nearest(result.units, @amount.units * 5)
+  degrees = try Degrees.of(@amount - freezing_point)
+  nearest = five_ninths(degrees, :half_up)
+  excess = 9 * value(hold_for(direction, nearest)) - 5 * exact(degrees)
+  match direction {
+    :climb if excess > 0 => five_ninths(degrees, :floor)
+    :cool if excess < 0 => five_ninths(degrees, :ceiling)
+    else => nearest
   }
-
-  // Rounding never turns a slow rate into none, or 0F/h into one that's allowed.
-  claim (result > 0) == (@amount > 0)
-
-  if @scale == :celsius { @amount } else { five_ninths(@amount) }
 }
 
-// To the nearest tenth. A ninth is never halfway, so there are no ties.
-fn five_ninths(degrees: Degrees) -> Degrees { (degrees * 5).div(9, :half_up) }
+// Rounded down, so that no ramp is faster than it was written. That leaves nothing of 0.1F/h.
+pub fn Number.celsius_rate(self) -> Degrees {
+  claim 0 <= @ninths_as_rate() - 9 * result.units < 9
+  claim (result > 0) == (@amount > if @scale == :celsius { 0 } else { 0.1 })
 
-// Rounding never turns a climb into a cool, or a cool into a climb.
-pub proof fn temperatures_keep_their_order(low: Number, high: Number) {
+  if @scale == :celsius { @amount } else { five_ninths(@amount, :floor) }
+}
+
+// The lowest limit that allows this rate.
+pub fn Number.rate_ceiling(self) -> Degrees {
+  claim is_ceiling(result, @ninths_as_rate())
+
+  if @scale == :celsius { @amount } else { five_ninths(@amount, :ceiling) }
+}
+
+// The lowest limit that allows this temperature. Returns none below 32F.
+pub fn Number.temperature_ceiling(self) -> Degrees? {
+  claim (result is none) == (@scale == :fahrenheit and @amount < 32)
+  claim if result is some(ceiling) { is_ceiling(ceiling, @ninths_as_temperature()) }
+
+  if @scale == :celsius { return @amount }
+  five_ninths(try Degrees.of(@amount - freezing_point), :ceiling)
+}
+
+fn five_ninths(degrees: Degrees, rounding: Round) -> Degrees { (degrees * 5).div(9, rounding) }
+
+// Rounding never puts two climbs, or two cools, in the wrong order.
+pub proof fn targets_keep_their_order(low: Number, high: Number, direction: Direction) {
   claim if low.scale == high.scale
       and low.amount <= high.amount
-      and low.celsius_temperature() is some(a)
-      and high.celsius_temperature() is some(b) {
+      and low.celsius_target(direction) is some(a)
+      and high.celsius_target(direction) is some(b) {
     a <= b
   }
 }

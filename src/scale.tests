@@ -17,29 +17,38 @@ test read_number {
   "F"        => none
 }
 
-fn temperature_of(word: Str) -> Degrees? { (try read_number(word)).celsius_temperature() }
+fn target_of(word: Str, direction: Direction) -> Degrees? {
+  (try read_number(word)).celsius_target(direction)
+}
+
 fn rate_of(word: Str) -> Degrees? { (try read_number(word)).celsius_rate() }
 
-test temperature_of {
-  "0F"      => none
-  "31.9F"   => none
-  "32F"     => 0
-  "32.1F"   => 0.1
-  "212F"    => 100
-  "900F"    => 482.2
-  "1,225F"  => 662.8
-  "65,504F" => 36_373.3
+test target_of {
+  "0F", :climb      => none
+  "31.9F", :cool    => none
+  "32F", :cool      => 0
+  "32.1F", :climb   => 0
+  "32.1F", :cool    => 0.1
+  "150F", :climb    => 65.5
+  "150F", :cool     => 65.6
+  "212F", :climb    => 100
+  "220F", :climb    => 104.4
+  "220F", :cool     => 104.5
+  "900F", :cool     => 482.2
+  "1,225F", :climb  => 662.8
+  "65,504F", :climb => 36_373.3
 }
 
 test rate_of {
   "0F"      => 0
-  "0.1F"    => 0.1
+  "0.1F"    => 0
+  "0.2F"    => 0.1
   "13.5F"   => 7.5
-  "100F"    => 55.6
+  "100F"    => 55.5
   "400F"    => 222.2
   "65,504F" => 36_391.1
 }
 
-test "a number without an F is left as it is" (degrees: Degrees) {
-  expect temperature_of(show(degrees)) == degrees and rate_of(show(degrees)) == degrees
+test "a number without an F is left as it is" (degrees: Degrees, direction: Direction) {
+  expect target_of(show(degrees), direction) == degrees and rate_of(show(degrees)) == degrees
 }

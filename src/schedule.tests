@@ -14,8 +14,16 @@ test "a schedule is a list of ramps, each with an optional hold" {
       line_number: 2,
       ramp: Ramp { direction: :climb, rate: 100, target: 1220.5 },
       hold: 90m,
+      rate_ceiling: 100,
+      target_ceiling: 1220.5,
     },
-    Segment { line_number: 3, ramp: Ramp { direction: :cool, rate: 7.5, target: 800 }, hold: 0s },
+    Segment {
+      line_number: 3,
+      ramp: Ramp { direction: :cool, rate: 7.5, target: 800 },
+      hold: 0s,
+      rate_ceiling: 7.5,
+      target_ceiling: 800,
+    },
   ]
 }
 
@@ -45,8 +53,15 @@ type Seconds = Int where 0 <= it <= 1_000_000_000
 test "any ramp and hold read back as they're written" (ramp: Ramp, seconds: Seconds) {
   move = "{ramp.direction.name} {lines.show(ramp.rate)}/h to {lines.show(ramp.target)}"
   hold = "{seconds / 3600}h{seconds / 60 % 60}m{seconds % 60}s"
-  expect parse("{move} hold {hold}", basic)
-    == [Segment { line_number: 1, ramp, hold: seconds * 1s }]
+  expect parse("{move} hold {hold}", basic) == [
+    Segment {
+      line_number: 1,
+      ramp,
+      hold: seconds * 1s,
+      rate_ceiling: ramp.rate,
+      target_ceiling: ramp.target,
+    },
+  ]
 }
 
 test complaint {
@@ -60,11 +75,15 @@ test complaint {
   "climb 1/h to 600 hold -5m" => `1: expected a time like 20m or 1h30m, but found "-5m"`
 }
 
+fn as_fired(text: Str) -> List<(Int, Ramp, Duration)> {
+  parse(text, patient).map(segment => (segment.line_number, segment.ramp, segment.hold))
+}
+
 test "a schedule in Fahrenheit reads as its Celsius numbers, and full goes with it" {
-  expect parse("climb 400F/h to 1,225F hold 45m\ncool full to 900F hold 1h", patient)
-    == parse("climb 222.2/h to 662.8 hold 45m\ncool 112.5/h to 482.2 hold 1h", patient)
-  expect parse("climb full to 212F\ncool 0.1F/h to 32F", patient)
-    == parse("climb 300/h to 100\ncool 0.1/h to 0", patient)
+  expect as_fired("climb 400F/h to 1,225F hold 45m\ncool full to 900F hold 1h")
+    == as_fired("climb 222.2/h to 662.8 hold 45m\ncool 112.5/h to 482.2 hold 1h")
+  expect as_fired("climb full to 212F\ncool 0.2F/h to 32F")
+    == as_fired("climb 300/h to 100\ncool 0.1/h to 0")
 }
 
 const not_a_number = "isn't a number from 0 to 65,504 with at most one decimal place"
