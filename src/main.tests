@@ -730,6 +730,16 @@ test "nothing is written for a refused schedule, or to a file that isn't a contr
   })
 }
 
+test "notes that happen to begin with the signature are left alone" with scenarios {
+  notes = "KC studio glaze notes\n"
+  with_tool(() => {
+    write_file("notes", notes)
+    expect run_command("fire brief --kiln studio --controller notes --log out")
+      == complaint(2, "--controller isn't a kiln controller's registers")
+    expect read_file("notes") == notes and read_file("out") is none
+  })
+}
+
 test "a kiln that doesn't heat is given up on" with scenarios {
   with_tool(() => {
     expect_abort(start_glaze(), 25m, "the kiln is at 20.0, too far from the setpoint of 60.0")
