@@ -118,3 +118,22 @@ fn word_read(register: Input) -> u16? {
 fn word_written(register: Output, word: u16) -> u16? {
   if Controller.write(register, word) is :done { word } else { none }
 }
+
+type Registers = List<u8> where it.size == 6
+
+// No text has a zero byte, so this rules out every text file.
+test "a file is taken for a controller just when its element register holds 0 or 1" (
+  registers: Registers,
+  element: u16,
+  rest: List<u8>,
+) {
+  word = each(element, element % 4, element & 0xFF00, element | 1)
+  contents = concat(["KC", registers, word.le_bytes(), rest])
+  if word <= 1 {
+    _ = open_device(contents)
+  } else {
+    expect open_device(contents) fails NotAController {}
+  }
+
+  expect Fs.files.get("registers") == contents
+}
