@@ -46,8 +46,8 @@ None.
 - A pause keeps the setpoint and the heat, and stops the schedule's clock. It lasts within one run, and a new run begins at the first line.
 - SIGTERM, SIGHUP, SIGPWR and every other signal that would end the tool, and can be caught, abort as Ctrl-C does. So does a write that the controller or the log doesn't take.
 - Element-off is tried five times, 200 ms apart, whatever signals arrive meanwhile. If none is taken, the log says so before it's closed.
-- A log never replaces an existing file. A controller that another run is firing is refused, and so is a file without the signature.
-- `fire` takes charge of a controller when it has the lock and has found the signature. If it then can't start its log, for any reason, it writes element-off and no other register, and prints nothing on standard output. It reports the trouble with the log, says that no firing was started and exits with 2, or if element-off isn't taken, warns that the element may still be on and exits with 4.
+- A log never replaces an existing file. A controller that another run is firing is refused, and so is a file without the signature, or whose element register isn't 0 or 1.
+- `fire` takes charge of a controller when it has the lock and has found the signature and an element register of 0 or 1. That register isn't looked at again. If it then can't start its log, for any reason, it writes element-off and no other register, and prints nothing on standard output. It reports the trouble with the log, says that no firing was started and exits with 2, or if element-off isn't taken, warns that the element may still be on and exits with 4.
 - If the controller's file is removed, renamed or replaced during a firing, or loses its signature, the firing aborts. Element-off, and nothing else, is still sent to the file that was opened, but doesn't count as taken.
 - If standard error is stalled, the tool waits to give its last message, and `fire` waits for a stalled terminal to take a warning. Element-off has been tried by then, and a stall in one doesn't keep the warning from the other.
 - A reminder that the terminal can't take at once is tried again at least once a second, while the firing lasts. With no terminal, there's none.

@@ -76,7 +76,9 @@ Its registers are 16-bit little-endian words in one file.
 | 2 | status | reads | 0 if all is well. Bit 0 is an open thermocouple, and bit 1 a shorted one |
 | 4 | thermocouple | reads | a half float |
 | 6 | setpoint | writes | a half float |
-| 8 | element | writes | 1 lets the controller heat toward the setpoint, and 0 turns the element off |
+| 8 | element | reads, writes | 1 lets the controller heat toward the setpoint, and 0 turns the element off |
+
+`fire` only takes charge of a file that has the signature, and whose element register holds 0 or 1. Any other is refused with exit code 2, unchanged, and with no log.
 
 ## What's proved
 
@@ -117,13 +119,13 @@ It's only tested that a ramp or a hold is made longer by the whole of a pause or
 
 **The controller and the log**
 
-- `fire` only takes charge of a controller once the schedule has passed, and it has the lock and has found the signature. Only a firing writes a setpoint or turns the element on.
+- `fire` only takes charge of a controller once the schedule has passed, and it has the lock and has found the signature and an element register of 0 or 1. Only a firing writes a setpoint or turns the element on.
 - Once `fire` has taken charge, it never exits without trying element-off, even if it can't start its log. If the controller didn't take it, the exit code is 4.
 - The exit code that's chosen for a firing is 0 exactly when it finished, with the element off and the log saved. That the tool then exits with that code, and notices trouble with the log's last rows or its close, is only tested.
 - A failed read of a register never passes for a reading, and a failed write never counts as taken. The log never hides a failed write or sync from the firing.
 - A read or a write only counts if a check finds that the file is still the controller. Nothing but element-off is sent unless a check has just found that.
 
-It's only tested that the lock keeps another run out, that the checks notice a wrong, removed or replaced file, and that element-off is still sent to one that's been lost. Any file of ten bytes or more that begins with `KC` passes for a controller.
+It's only tested that the lock keeps another run out, that the checks notice a wrong, removed or replaced file, and that element-off is still sent to one that's been lost. Any file of ten bytes or more that begins with `KC`, and has 0 or 1 in that register, passes for a controller.
 
 **Where the proofs stop**
 

@@ -4,7 +4,7 @@ import ./controller { Controller, Input, Output }
 
 pub type Device { path: Path, file: io.File }
 
-// The file doesn't begin with the controller's signature.
+// The file doesn't begin with the controller's signature, or its element is neither on nor off.
 pub data NotAController {}
 
 const signature = "KC"
@@ -20,21 +20,33 @@ table output_offset(register: Output) -> Size {
   :element  => 8
 }
 
-// The lock keeps a second firing off the same kiln. The signature keeps a mistyped name from
-// getting setpoints written into some other file.
+// The lock keeps a second firing off the same kiln. The signature and the element register keep a
+// mistyped name from getting some other file written to.
 pub fn Device.open(path: Path) -> Device {
   claim before io.File.lock(_, _, shared) { not shared }
   claim if succeeds { io.File.lock returned _ and has_registers returned true }
+  claim if succeeds {
+    any io.File.read_exact(_, at, _) returned some(bytes) {
+      at == 8 and bytes.le16(0) is some(0 | 1)
+    }
+  }
+
   claim io.File.write_at never called
 
   file = io.open_to_write(path, create: false)
   file.lock(wait: 0s)
-  if not has_registers(file) { fail NotAController {} }
+  if not has_registers(file) or not has_element(file) { fail NotAController {} }
   Device { path, file }
 }
 
 fn has_registers(file: io.File) -> Bool {
   file.read_exact(0, block_size) is some(block) and block.starts_with(signature)
+}
+
+// Any text may begin with the signature, but none has the zero byte that both of these words do.
+fn has_element(file: io.File) -> Bool {
+  word = file.read_exact(output_offset(:element), 2)?.le16(0)
+  word == controller.element_off or word == controller.element_on
 }
 
 // An open file can still be read and written after it's been removed, replaced or wiped.

@@ -3,7 +3,7 @@ import system { Disk, FakeDisk }
 with Fs, Disk, FileInfo, FileControl = FakeDisk.new()
 
 // Each word is different, so a wrong offset or byte order shows.
-const block: [u8] = ['K', 'C', 0x02, 0x03, 0x04, 0x05, 0x06, 0x07, 0x08, 0x09]
+const block: [u8] = ['K', 'C', 0x02, 0x03, 0x04, 0x05, 0x06, 0x07, 0x01, 0x00]
 
 fn open_device(contents: [u8] = block) -> Device {
   Fs.files["registers"] = contents
