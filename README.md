@@ -27,7 +27,7 @@ It exits with 0 if all went well, 1 if the schedule or the limits are refused, 2
 
 `fire` gives the warning to cut the power on standard error, and if that goes anywhere but its terminal, on the terminal too. So it shows twice through `2>&1 | tee out`.
 
-**From a script, the keys only work until the first Ctrl-Z.** That pauses the firing, but it also stops the script. The shell says `Stopped` and takes the keyboard, so no later Ctrl-Z or Ctrl-C reaches `fire`, which is still running with the element on. So at each Ctrl-Z that it gets, `fire` writes this to the terminal, with its own process number:
+**From a script, the keys only work until the first Ctrl-Z.** That pauses the firing, but it also stops the script. The shell says `Stopped` and takes the keyboard, so until you type `fg`, no Ctrl-Z or Ctrl-C reaches `fire`, which is still running with the element on. So at each Ctrl-Z that it gets, `fire` writes this to the terminal, with its own process number:
 
     kiln: the element is still on. To abort, run: kill 1234
 
@@ -91,7 +91,7 @@ These hold whatever the schedule, the readings, the clock and the operator do, a
 - Each segment keeps to the numbers on its own line, in either scale: its hold doesn't pass the exact temperature, its rate isn't above the exact rate, and neither number passes the check if it's above a limit before rounding. So the rules below hold of what you wrote.
 - A Fahrenheit rate is rounded down to a tenth in Celsius, and a temperature goes to the nearest tenth unless its hold would pass it, and otherwise to the tenth on the other side. A Celsius number is left as it is. Converting refuses just the temperatures below `32F`, never reverses the order of two climbs or two cools, and turns no rate but `0.1F/h` into 0.
 
-Reading the two files is only tested. That includes splitting them into words, reading a number's digits, what `full` stands for, and that a segment gets just the converted numbers and not gentler ones.
+Reading the two files is only tested. That includes splitting them into words, reading a number's digits and a ramp's direction, what `full` stands for, and that a segment gets just the converted numbers and not gentler ones.
 
 **Ramps and holds**
 
