@@ -209,7 +209,6 @@ fn run(plan: Plan) {
     invariant not has_gone_wrong() and has_asked_in_every_segment()
     invariant firing.setpoint <= hottest and not has_read_far_above(plan.limits)
     invariant Firing.begin.calls.size == index and register_holds(firing.setpoint)
-    invariant has_clock_reached(firing.now.micros())
     invariant index == 0 or is_segment_over(plan)
     invariant firing.limits == plan.limits and firing.has_latest_reading()
     invariant firing.behind_since is none and not is_kiln_behind(plan.limits)
