@@ -1,6 +1,6 @@
 // Reads a kiln's limits, from a file that has a line such as `max_temperature 1,300` for each.
 import time
-import ./lines { Line, Mistake, parse_degrees, show }
+import ./lines { Line, Mistake, parse_degrees, format_degrees }
 import ./setpoint { Degrees }
 
 pub data Limits {
@@ -62,7 +62,8 @@ fn check_waiting(given_lag: Degrees?, given_max_wait: Duration?, runaway: Degree
   lag = given_lag else fail file_mistake("max_wait is given without lag")
   max_wait = given_max_wait else fail file_mistake("lag is given without max_wait")
   if lag >= runaway {
-    fail file_mistake("lag has to be below runaway, but {show(lag)} isn't below {show(runaway)}")
+    (given, margin) = (format_degrees(lag), format_degrees(runaway))
+    fail file_mistake("lag has to be below runaway, but {given} isn't below {margin}")
   }
 
   Waiting { lag, max_wait }

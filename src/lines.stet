@@ -44,4 +44,6 @@ pub fn parse_degrees(word: Str) -> Degrees? {
 }
 
 // Writes a number as a person would, such as 1,220 or 600.5.
-pub fn show(degrees: Degrees) -> Text { degrees.text().without_trailing_zeros().with_commas() }
+pub fn format_degrees(degrees: Degrees) -> Text {
+  degrees.text().without_trailing_zeros().with_commas()
+}

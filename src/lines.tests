@@ -19,7 +19,7 @@ test parse_degrees {
 }
 
 test "a number reads back as it's shown" (degrees: Degrees) {
-  expect parse_degrees(show(degrees)) == degrees
+  expect parse_degrees(format_degrees(degrees)) == degrees
 }
 
 test "a comma is only accepted where a number is shown with one" (degrees: Degrees) {
@@ -28,7 +28,7 @@ test "a comma is only accepted where a number is shown with one" (degrees: Degre
   at = each(0..=number.size)
   word = "{number[..at]},{number[at..]}"
   if parse_degrees(word) is some(parsed) {
-    expect word == show(parsed) or word == "{show(parsed)}.0"
+    expect word == format_degrees(parsed) or word == "{format_degrees(parsed)}.0"
   }
 }
 

@@ -167,8 +167,8 @@ fn conclude_unstarted(failure: NotStarted) -> u8 {
 
 spec fn is_terminal_warned() -> Bool {
   screen.is_standard_error returned true
-    or last screen.try_to_show returned true
-    or screen.show called
+    or last screen.try_to_write_line returned true
+    or screen.write_line called
 }
 
 // Runs `tell_standard_error`, and sees that its warning also reaches the terminal. Either of them
@@ -178,9 +178,9 @@ fn warn_terminal(warning: Str?, tell_standard_error: fn() -> u8) -> u8 {
 
   message = warning else return tell_standard_error()
   line = "kiln: {message}"
-  is_covered = screen.is_standard_error() or screen.try_to_show(line)
+  is_covered = screen.is_standard_error() or screen.try_to_write_line(line)
   exit_code = tell_standard_error()
-  if not is_covered { screen.show(line) }
+  if not is_covered { screen.write_line(line) }
   exit_code
 }
 

@@ -1,6 +1,6 @@
 // Checks a schedule against a kiln's limits. Only a Plan can be fired, and only `check` makes one.
 import ./limits { Limits }
-import ./lines { Mistake, show }
+import ./lines { Mistake, format_degrees }
 import ./ramp { Ramp, overshoots }
 import ./schedule { Segment }
 import ./setpoint { Degrees }
@@ -54,7 +54,7 @@ fn limit_problem(segment: Segment, limits: Limits) -> Text? {
 
   ramp = segment.ramp
   if first_above(limits.max_temperature, ramp.target, segment.target_ceiling) is some(target) {
-    return "{show(target)} is above the kiln's limit of {show(limits.max_temperature)}"
+    return "{format_degrees(target)} is above the kiln's limit of {format_degrees(limits.max_temperature)}"
   }
 
   max_rate = match ramp.direction {
@@ -63,7 +63,7 @@ fn limit_problem(segment: Segment, limits: Limits) -> Text? {
   }
 
   rate = try first_above(max_rate, ramp.rate, segment.rate_ceiling)
-  "the kiln can't {ramp.direction.name} at {show(rate)}/h, as its limit is {show(max_rate)}/h"
+  "the kiln can't {ramp.direction.name} at {format_degrees(rate)}/h, as its limit is {format_degrees(max_rate)}/h"
 }
 
 // A refusal gives the number that would have been fired, unless rounding took that within the
@@ -85,7 +85,8 @@ fn order_problem(previous: Ramp?, next: Ramp) -> Text? {
     :cool => next.target > last.target
   }
 
-  move = "can't {next.direction.name} from {show(last.target)} to {show(next.target)}"
+  (from, to) = (format_degrees(last.target), format_degrees(next.target))
+  move = "can't {next.direction.name} from {from} to {to}"
   if is_backward { return move }
 
   // A climb to 1,220.7 holds at 1,220, which a cool to 1,220.3 would have overshot from the start.

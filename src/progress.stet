@@ -28,7 +28,7 @@ pub Progress is Journal {
 
     // The log has everything, so a closed or stalled terminal is no reason to spoil a firing.
     line = "{report.clock(time).pad_start(8)}  {report.describe(event)}\n"
-    tasks.limit_waits(@patience, () => show(line)) catch _ {}
+    tasks.limit_waits(@patience, () => print_line(line)) catch _ {}
     answer
   }
 
@@ -37,7 +37,7 @@ pub Progress is Journal {
 
 // Unlike a pipe, a terminal can stall partway through a write. That would outlast the time limit by
 // 2 seconds, and count as lost output, which makes the exit code 101. So it gets a byte at a time.
-fn show(line: Str) {
+fn print_line(line: Str) {
   if Terminal.is_terminal(:output) {
     for byte in line.bytes { io.write_stdout([byte]) }
   } else {

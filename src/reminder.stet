@@ -14,11 +14,11 @@ pub Reminder is Operator {
     claim Operator.wait.calls.size == 1
     claim Operator.wait(time) returned result
 
-    @try_to_show()
+    @remind_if_owed()
     answer = Operator.wait(time)
     if answer is :asked(:toggle_pause) {
       @is_owed = true
-      @try_to_show()
+      @remind_if_owed()
     }
 
     answer
@@ -27,8 +27,8 @@ pub Reminder is Operator {
   forward now
 }
 
-fn Reminder.try_to_show(edit self) {
+fn Reminder.remind_if_owed(edit self) {
   if not @is_owed { return }
   line = "kiln: the element is still on. To abort, run: kill {Process.pid()}"
-  @is_owed = not screen.try_to_show(line)
+  @is_owed = not screen.try_to_write_line(line)
 }

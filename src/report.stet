@@ -1,7 +1,7 @@
 // The words that people see.
 import unicode
 import ./journal { Abort, Event }
-import ./lines { show }
+import ./lines { format_degrees }
 import ./plan { Plan }
 import ./ramp { Ramp }
 import ./setpoint { Setpoint, exact, round_down, to_half }
@@ -70,7 +70,7 @@ pub fn describe_abort(abort: Abort) -> Text {
 }
 
 fn describe_ramp(ramp: Ramp) -> Text {
-  "{ramp.direction.name} {show(ramp.rate)}/h to {show(ramp.target)}"
+  "{ramp.direction.name} {format_degrees(ramp.rate)}/h to {format_degrees(ramp.target)}"
 }
 
 fn rounded(setpoint: Setpoint) -> Text { F64(to_half(setpoint).to_f32()).to_fixed(1) }

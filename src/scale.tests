@@ -1,4 +1,4 @@
-import ./lines { show }
+import ./lines { format_degrees }
 
 test read_number {
   "1,225"    => Number { amount: 1225, scale: :celsius }
@@ -50,5 +50,6 @@ test rate_of {
 }
 
 test "a number without an F is left as it is" (degrees: Degrees, direction: Direction) {
-  expect target_of(show(degrees), direction) == degrees and rate_of(show(degrees)) == degrees
+  expect target_of(format_degrees(degrees), direction) == degrees
+    and rate_of(format_degrees(degrees)) == degrees
 }

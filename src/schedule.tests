@@ -51,7 +51,7 @@ test "full needs a lag, and a limit above 0" {
 type Seconds = Int where 0 <= it <= 1_000_000_000
 
 test "any ramp and hold read back as they're written" (ramp: Ramp, seconds: Seconds) {
-  move = "{ramp.direction.name} {lines.show(ramp.rate)}/h to {lines.show(ramp.target)}"
+  move = "{ramp.direction.name} {lines.format_degrees(ramp.rate)}/h to {lines.format_degrees(ramp.target)}"
   hold = "{seconds / 3600}h{seconds / 60 % 60}m{seconds % 60}s"
   expect parse("{move} hold {hold}", basic) == [
     Segment {

@@ -5,7 +5,7 @@ import net { Conn, Net }
 import unix { Process, Terminal }
 
 // Returns false unless the terminal took the whole line. It never waits, so a firing can call it.
-pub fn try_to_show(line: Str) -> Bool {
+pub fn try_to_write_line(line: Str) -> Bool {
   terminal = open() else return false
   if could_be_stopped_by(terminal) { return false }
   text = "{line}\n"
@@ -13,7 +13,7 @@ pub fn try_to_show(line: Str) -> Bool {
 }
 
 // Waits for as long as the terminal takes.
-pub fn show(line: Str) {
+pub fn write_line(line: Str) {
   if open() is some(terminal) { _ = Net.write(terminal, "{line}\n") }
 }
 

@@ -2,7 +2,7 @@
 import half { F16 }
 import ./controller { Controller, Input, Output }
 import ./limits { Limits }
-import ./lines { parse_degrees, show }
+import ./lines { parse_degrees, format_degrees }
 import ./operator { Operator, Request }
 import ./setpoint { Degrees }
 
@@ -27,7 +27,7 @@ const headroom = 2.0
 pub data Speed { degrees: Degrees }
 
 pub Speed is Shown {
-  fn text(self) -> Text { show(@degrees) }
+  fn text(self) -> Text { format_degrees(@degrees) }
 }
 
 pub Speed is FromText {
