@@ -3,16 +3,19 @@ import ./controller { Fault, Reading }
 import ./schedule { Segment }
 import ./setpoint { Degrees, Setpoint }
 
-// How a kiln turned out to be too hot or too cold.
-pub type Cause =
+// How a kiln turned out to be too hot.
+pub type HotCause =
   | runaway                // It's beyond the margin.
-  | over_maximum(Degrees)  // It's far above this maximum, whatever its setpoint is.
   | stall                  // It's been behind for as long as a firing may wait.
+  | over_maximum(Degrees)  // It's far above this maximum, whatever its setpoint is.
+
+// How it turned out to be too cold. A kiln has no minimum.
+pub type ColdCause = runaway | stall
 
 pub type Abort =
   | fault(Fault)
-  | too_hot(cause: Cause, setpoint: Setpoint, reading: Reading)
-  | too_cold(cause: Cause, setpoint: Setpoint, reading: Reading)
+  | too_hot(cause: HotCause, setpoint: Setpoint, reading: Reading)
+  | too_cold(cause: ColdCause, setpoint: Setpoint, reading: Reading)
   | stopped
   | log_failed
 

@@ -56,14 +56,12 @@ pub fn describe(event: Event) -> Text {
 pub fn describe_abort(abort: Abort) -> Text {
   match abort {
     :fault(fault) => copy fault.message
-    :too_hot(cause, setpoint, reading) | :too_cold(cause, setpoint, reading) => match cause {
-      :runaway =>
-        "the kiln is at {rounded(reading)}, too far from the setpoint of {rounded(setpoint)}"
-      :over_maximum(maximum) =>
-        "the kiln is at {rounded(reading)}, too far above its maximum of {maximum}"
-      :stall =>
-        "the kiln has stalled at {rounded(reading)}, with the setpoint at {rounded(setpoint)}"
-    }
+    :too_hot(:runaway, setpoint, reading) | :too_cold(:runaway, setpoint, reading) =>
+      "the kiln is at {rounded(reading)}, too far from the setpoint of {rounded(setpoint)}"
+    :too_hot(:stall, setpoint, reading) | :too_cold(:stall, setpoint, reading) =>
+      "the kiln has stalled at {rounded(reading)}, with the setpoint at {rounded(setpoint)}"
+    :too_hot(:over_maximum(maximum), _, reading) =>
+      "the kiln is at {rounded(reading)}, too far above its maximum of {maximum}"
     :stopped => "stopped by the operator"
     :log_failed => "the log can't be written"
   }
