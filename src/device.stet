@@ -23,11 +23,13 @@ table output_offset(register: Output) -> Size {
 // The lock keeps a second firing off the same kiln. The signature and the element register keep a
 // mistyped name from getting some other file written to.
 pub fn Device.open(path: Path) -> Device {
+  // This is from README.md's table, so that a slip in `output_offset` can't change the claim too.
+  spec element_offset = 8
   claim before io.File.lock(_, _, shared) { not shared }
   claim if succeeds { io.File.lock returned _ and has_registers returned true }
   claim if succeeds {
     any io.File.read_exact(_, at, _) returned some(bytes) {
-      at == 8 and bytes.le16(0) is some(0 | 1)
+      at == element_offset and bytes.le16(0) is some(0 | 1)
     }
   }
 
@@ -35,7 +37,7 @@ pub fn Device.open(path: Path) -> Device {
 
   file = io.open_to_write(path, create: false)
   file.lock(wait: 0s)
-  if not has_registers(file) or not has_element(file) { fail NotAController {} }
+  if not has_registers(file) or not is_element_on_or_off(file) { fail NotAController {} }
   Device { path, file }
 }
 
@@ -43,8 +45,9 @@ fn has_registers(file: io.File) -> Bool {
   file.read_exact(0, block_size) is some(block) and block.starts_with(signature)
 }
 
-// Any text may begin with the signature, but none has the zero byte that both of these words do.
-fn has_element(file: io.File) -> Bool {
+// Whether the element register holds 0 or 1. This tells a controller from a text file that happens
+// to begin with "KC", since each of those words has a zero byte, and text never does.
+fn is_element_on_or_off(file: io.File) -> Bool {
   word = file.read_exact(output_offset(:element), 2)?.le16(0)
   word == controller.element_off or word == controller.element_on
 }
