@@ -1,6 +1,7 @@
 // Reads a kiln's limits, from a file that has a line such as `max_temperature 1,300` for each.
 import time
 import ./lines { Line, Mistake, parse_degrees, format_degrees }
+import ./ramp { Direction }
 import ./setpoint { Degrees }
 
 pub data Limits {
@@ -15,6 +16,13 @@ pub data Limits {
 pub data Waiting {
   lag: Degrees,        // how far the kiln may trail the setpoint before it's behind
   max_wait: Duration,  // how long it may be behind without a break
+}
+
+pub fn Limits.max_rate(self, direction: Direction) -> Degrees {
+  match direction {
+    :climb => @max_climb
+    :cool => @max_cool
+  }
 }
 
 type Name = max_temperature | max_climb | max_cool | runaway | lag | max_wait

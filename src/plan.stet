@@ -57,11 +57,7 @@ fn limit_problem(segment: Segment, limits: Limits) -> Text? {
     return "{format_degrees(target)} is above the kiln's limit of {format_degrees(limits.max_temperature)}"
   }
 
-  max_rate = match ramp.direction {
-    :climb => limits.max_climb
-    :cool => limits.max_cool
-  }
-
+  max_rate = limits.max_rate(ramp.direction)
   rate = try first_above(max_rate, ramp.rate, segment.rate_ceiling)
   "the kiln can't {ramp.direction.name} at {format_degrees(rate)}/h, as its limit is {format_degrees(max_rate)}/h"
 }

@@ -1,7 +1,7 @@
 // Turns a ramp into a staircase of setpoints that the register can hold.
 must not panic
 
-import ./setpoint { Degrees, Exact, Setpoint, exact, exact_tenth, round_down, round_up, value }
+import ./setpoint { Degrees, Setpoint, exact, round_down, round_up, value }
 
 pub type Direction = climb | cool
 

@@ -169,12 +169,7 @@ fn full_rate(line: Line, direction: Direction, limits: Limits) -> Rate {
     fail line.mistake("\"full\" can't be used, as the kiln file has no lag")
   }
 
-  limit = match direction {
-    :climb => limits.max_climb
-    :cool => limits.max_cool
-  }
-
-  Rate.of(limit)
+  Rate.of(limits.max_rate(direction))
     else fail line.mistake("\"full\" can't be used, as the kiln's max_{direction.name} is 0")
 }
 
