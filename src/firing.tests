@@ -64,7 +64,7 @@ test "a firing climbs, holds, cools and turns the element off"
 // When each ramp and each hold began.
 fn timeline() -> List<Text> {
   Journal.record.calls.filter_map(call => match call.args.event {
-    :ramp(segment) => "{call.args.time} ramp to {segment.ramp.target}"
+    :ramp(segment) => "{call.args.time} ramp to {segment.ramp.target.fired}"
     :hold(_) => "{call.args.time} hold"
     else => none
   })
@@ -640,7 +640,7 @@ fn Auditor.read(edit self, time: Duration, event: Event) {
       if change > 0.0 {
         expect @behind_at is none and not @is_paused
         expect @segment is some(segment)
-          and @ran.micros() == (change * 3600e6 / F64(segment.ramp.rate)).ceil().to_int()
+          and @ran.micros() == (change * 3600e6 / F64(segment.ramp.rate.fired)).ceil().to_int()
         @ran = 0s
       }
 

@@ -5,10 +5,20 @@ import ./setpoint { Degrees, Setpoint, exact, round_down, round_up, value }
 
 pub type Direction = climb | cool
 
-// Degrees an hour.
-pub type Rate = Degrees where it > 0
+// A schedule's rate or temperature, as a tenth in Celsius. One that was written in Fahrenheit may
+// lie between two tenths, so it's rounded once for firing, and once for checking.
+pub data Rounded {
+  fired: Degrees,    // what's shown, logged and fired
+  ceiling: Degrees,  // rounded up, so it's above a limit just when the written number is
+}
 
-pub data Ramp { direction: Direction, rate: Rate, target: Degrees }
+// A number that needed no rounding.
+pub fn Rounded.exactly(degrees: Degrees) -> Rounded { Rounded { fired: degrees, ceiling: degrees } }
+
+// Degrees an hour.
+pub type Rate = Rounded where it.fired > 0
+
+pub data Ramp { direction: Direction, rate: Rate, target: Rounded }
 
 // The next setpoint of a ramp, and how long the one before it has to last.
 pub data Step { setpoint: Setpoint, wait: Duration }
@@ -19,15 +29,15 @@ const micros_per_hour = 3_600_000_000
 // Whether a setpoint is above the hold temperature on a climb, or below it on a cool.
 pub spec fn overshoots(ramp: Ramp, setpoint: Setpoint) -> Bool {
   match ramp.direction {
-    :climb => value(setpoint) > exact(ramp.target)
-    :cool => value(setpoint) < exact(ramp.target)
+    :climb => value(setpoint) > exact(ramp.target.fired)
+    :cool => value(setpoint) < exact(ramp.target.fired)
   }
 }
 
 // Whether changing the setpoint by this much, in this time, is no faster than the rate.
 pub spec fn is_within_rate(rate: Rate, from: Setpoint, to: Setpoint, micros: Int) -> Bool {
   change = max(value(to) - value(from), value(from) - value(to))
-  change * 3600 * 1_000_000 <= exact(rate) * micros
+  change * 3600 * 1_000_000 <= exact(rate.fired) * micros
 }
 
 // The register value that the ramp ends on and the hold keeps: the one that's closest to the hold
@@ -38,7 +48,7 @@ pub fn Ramp.hold_setpoint(self) -> Setpoint {
     overshoots(self, other) == if @direction == :climb { other > result } else { other < result }
   }
 
-  hold_for(@direction, @target)
+  hold_for(@direction, @target.fired)
 }
 
 pub fn hold_for(direction: Direction, target: Degrees) -> Setpoint {
@@ -74,7 +84,7 @@ pub fn Ramp.next_step(self, from: Setpoint) -> Step? {
   hold = @hold_setpoint()
   if from == hold { return none }
 
-  stride = exact(@rate) / seconds_per_hour
+  stride = exact(@rate.fired) / seconds_per_hour
   setpoint = match @direction {
     :climb => max(round_down(min(value(from) + stride, value(hold))), from + 1)
     :cool => min(round_up(max(value(from) - stride, value(hold))), from - 1)
@@ -89,6 +99,6 @@ pub fn Ramp.time_between(self, from: Setpoint, to: Setpoint) -> Duration {
   claim not is_within_rate(@rate, from, to, result.micros() - 1)
 
   change = (value(to) - value(from)).abs()
-  micros = change.mul_div(micros_per_hour, exact(@rate), :ceiling) else never
+  micros = change.mul_div(micros_per_hour, exact(@rate.fired), :ceiling) else never
   micros * 1us
 }

@@ -68,7 +68,8 @@ pub fn describe_abort(abort: Abort) -> Text {
 }
 
 fn describe_ramp(ramp: Ramp) -> Text {
-  "{ramp.direction.name} {format_degrees(ramp.rate)}/h to {format_degrees(ramp.target)}"
+  (rate, target) = (format_degrees(ramp.rate.fired), format_degrees(ramp.target.fired))
+  "{ramp.direction.name} {rate}/h to {target}"
 }
 
 fn rounded(setpoint: Setpoint) -> Text { F64(to_half(setpoint).to_f32()).to_fixed(1) }

@@ -1,6 +1,6 @@
 // A schedule's numbers, which may be in Fahrenheit, and the Celsius that they stand for.
 import ./lines { parse_degrees }
-import ./ramp { Direction, hold_for }
+import ./ramp { Direction, Rounded, hold_for }
 import ./setpoint { Degrees, exact, exact_tenth, value }
 
 pub type Scale = celsius | fahrenheit
@@ -46,55 +46,50 @@ pub fn read_number(word: Str) -> Number? {
   Number { amount: try parse_degrees(word), scale: :celsius }
 }
 
-// The tenth that a ramp goes to: the nearest, unless its hold would pass this temperature. Returns
-// none below 32F, as Degrees can't be negative.
-pub fn Number.celsius_target(self, direction: Direction) -> Degrees? {
+// A ramp goes to the nearest tenth, unless its hold would pass this temperature. Returns none below
+// 32F, as Degrees can't be negative.
+pub fn Number.celsius_target(self, direction: Direction) -> Rounded? {
   claim (result is none) == (@scale == :fahrenheit and @amount < 32)
+  claim if result is some(target) { is_ceiling(target.ceiling, @ninths_as_temperature()) }
   claim if result is some(target) {
-    not @is_passed_by(direction, target) and -9 < 9 * target.units - @ninths_as_temperature() < 9
+    not @is_passed_by(direction, target.fired)
+      and -9 < 9 * target.fired.units - @ninths_as_temperature() < 9
   }
 
   claim if result is some(target) {
     every nearest: Degrees {
       if is_nearest(nearest.units, @ninths_as_temperature()) {
-        target == nearest or @is_passed_by(direction, nearest)
+        target.fired == nearest or @is_passed_by(direction, nearest)
       }
     }
   }
 
-  if @scale == :celsius { return @amount }
-  degrees = try Degrees.of(@amount - freezing_point)
-  nearest = five_ninths(degrees, :half_up)
-  excess = 9 * value(hold_for(direction, nearest)) - 5 * exact(degrees)
-  match direction {
-    :climb if excess > 0 => five_ninths(degrees, :floor)
-    :cool if excess < 0 => five_ninths(degrees, :ceiling)
+  if @scale == :celsius { return Rounded.exactly(@amount) }
+  above_freezing = try Degrees.of(@amount - freezing_point)
+  nearest = five_ninths(above_freezing, :half_up)
+  ceiling = five_ninths(above_freezing, :ceiling)
+
+  // This is how far the hold would be above the written temperature, which is 5/9 of
+  // `above_freezing`. Only its sign matters, so both are multiplied by 9, as dividing would round.
+  excess = 9 * value(hold_for(direction, nearest)) - 5 * exact(above_freezing)
+  fired = match direction {
+    :climb if excess > 0 => five_ninths(above_freezing, :floor)
+    :cool if excess < 0 => ceiling
     else => nearest
   }
+
+  Rounded { fired, ceiling }
 }
 
-// Rounded down, so that no ramp is faster than it was written. That leaves nothing of 0.1F/h.
-pub fn Number.celsius_rate(self) -> Degrees {
-  claim 0 <= @ninths_as_rate() - 9 * result.units < 9
-  claim (result > 0) == (@amount > if @scale == :celsius { 0 } else { 0.1 })
+// What's fired is rounded down, so that no ramp is faster than it was written. That leaves nothing
+// of 0.1F/h.
+pub fn Number.celsius_rate(self) -> Rounded {
+  claim 0 <= @ninths_as_rate() - 9 * result.fired.units < 9
+  claim (result.fired > 0) == (@amount > if @scale == :celsius { 0 } else { 0.1 })
+  claim is_ceiling(result.ceiling, @ninths_as_rate())
 
-  if @scale == :celsius { @amount } else { five_ninths(@amount, :floor) }
-}
-
-// The lowest limit that allows this rate.
-pub fn Number.rate_ceiling(self) -> Degrees {
-  claim is_ceiling(result, @ninths_as_rate())
-
-  if @scale == :celsius { @amount } else { five_ninths(@amount, :ceiling) }
-}
-
-// The lowest limit that allows this temperature. Returns none below 32F.
-pub fn Number.temperature_ceiling(self) -> Degrees? {
-  claim (result is none) == (@scale == :fahrenheit and @amount < 32)
-  claim if result is some(ceiling) { is_ceiling(ceiling, @ninths_as_temperature()) }
-
-  if @scale == :celsius { return @amount }
-  five_ninths(try Degrees.of(@amount - freezing_point), :ceiling)
+  if @scale == :celsius { return Rounded.exactly(@amount) }
+  Rounded { fired: five_ninths(@amount, :floor), ceiling: five_ninths(@amount, :ceiling) }
 }
 
 fn five_ninths(degrees: Degrees, rounding: Round) -> Degrees { (degrees * 5).div(9, rounding) }
@@ -105,6 +100,6 @@ pub proof fn targets_keep_their_order(low: Number, high: Number, direction: Dire
       and low.amount <= high.amount
       and low.celsius_target(direction) is some(a)
       and high.celsius_target(direction) is some(b) {
-    a <= b
+    a.fired <= b.fired
   }
 }

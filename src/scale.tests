@@ -18,10 +18,10 @@ test read_number {
 }
 
 fn target_of(word: Str, direction: Direction) -> Degrees? {
-  (try read_number(word)).celsius_target(direction)
+  (try read_number(word)).celsius_target(direction)?.fired
 }
 
-fn rate_of(word: Str) -> Degrees? { (try read_number(word)).celsius_rate() }
+fn rate_of(word: Str) -> Degrees? { (try read_number(word)).celsius_rate().fired }
 
 test target_of {
   "0F", :climb      => none

@@ -2,20 +2,11 @@
 import time
 import ./limits { Limits }
 import ./lines { Line }
-import ./ramp { Direction, Ramp, Rate }
+import ./ramp { Direction, Ramp, Rate, Rounded }
 import ./scale { Number, Scale, is_ceiling, read_number }
-import ./setpoint { Degrees }
 
 // A ramp, and the hold that follows it. The ramp is in Celsius, however it was written.
-pub data Segment {
-  line_number: Int,
-  ramp: Ramp,
-  hold: Duration,
-
-  // The numbers that were written, rounded up, so that each is above a limit just when they are.
-  rate_ceiling: Degrees,
-  target_ceiling: Degrees,
-}
+pub data Segment { line_number: Int, ramp: Ramp, hold: Duration }
 
 // A segment's rate is its second word, and its temperature is its fourth.
 spec fn has_fahrenheit(line: Line) -> Bool {
@@ -31,26 +22,26 @@ spec fn is_mixed(written: [Line]) -> Bool {
   (any line in written { has_fahrenheit(line) }) and (any line in written { has_celsius(line) })
 }
 
-// Whether a segment's hold doesn't pass the temperature that's written, in whichever scale, and its
+// Whether a ramp's hold doesn't pass the temperature that's written, in whichever scale, and its
 // ceiling is that temperature's.
-spec fn keeps_to_target(segment: Segment, word: Str) -> Bool {
+spec fn keeps_to_target(ramp: Ramp, word: Str) -> Bool {
   read_number(word) is some(target)
-    and not target.is_passed_by(segment.ramp.direction, segment.ramp.target)
-    and is_ceiling(segment.target_ceiling, target.ninths_as_temperature())
+    and not target.is_passed_by(ramp.direction, ramp.target.fired)
+    and is_ceiling(ramp.target.ceiling, target.ninths_as_temperature())
 }
 
-spec fn keeps_to_rate(segment: Segment, word: Str) -> Bool {
+spec fn keeps_to_rate(ramp: Ramp, word: Str) -> Bool {
   word == "full"
     or (word.strip_suffix("/h") is some(per_hour)
       and read_number(per_hour) is some(rate)
-      and 9 * segment.ramp.rate.units <= rate.ninths_as_rate()
-      and is_ceiling(segment.rate_ceiling, rate.ninths_as_rate()))
+      and 9 * ramp.rate.fired.units <= rate.ninths_as_rate()
+      and is_ceiling(ramp.rate.ceiling, rate.ninths_as_rate()))
 }
 
 spec fn keeps_to(segment: Segment, line: Line) -> Bool {
   line.words is [_, rate, _, target, ..]
-    and keeps_to_rate(segment, rate)
-    and keeps_to_target(segment, target)
+    and keeps_to_rate(segment.ramp, rate)
+    and keeps_to_target(segment.ramp, target)
 }
 
 // The limits only say what a rate of `full` stands for. `plan.check` holds a schedule to them.
@@ -113,50 +104,39 @@ fn parse_segment(line: Line, limits: Limits) -> Segment {
       and has_celsius(line) == scales(line).has(:celsius)
   }
 
-  match line.words {
-    [verb, rate, "to", target] => parse_ramp(line, verb, rate, target, limits)
-    [verb, rate, "to", target, "hold", hold] => {
-      segment = parse_ramp(line, verb, rate, target, limits)
-      Segment { ..segment, hold: parse_hold(line, hold) }
-    }
+  (ramp, hold) = match line.words {
+    [verb, rate, "to", target] => (parse_ramp(line, verb, rate, target, limits), 0s)
+    [verb, rate, "to", target, "hold", duration] =>
+      (parse_ramp(line, verb, rate, target, limits), parse_hold(line, duration))
     else => fail line.mistake("expected a line like \"climb 100/h to 600 hold 20m\"")
   }
+
+  Segment { line_number: line.number, ramp, hold }
 }
 
-// Returns a segment with no hold.
-fn parse_ramp(line: Line, verb: Str, rate_word: Str, target_word: Str, limits: Limits) -> Segment {
+fn parse_ramp(line: Line, verb: Str, rate: Str, target: Str, limits: Limits) -> Ramp {
   direction = Direction.from_name(verb)
     else fail line.mistake("expected \"climb\" or \"cool\", but found \"{verb}\"")
 
-  (rate, rate_ceiling) = if rate_word == "full" {
-    full = full_rate(line, direction, limits)
-    (full, full)
-  } else {
-    parse_rate(line, rate_word)
+  Ramp {
+    direction,
+    rate: if rate == "full" { full_rate(line, direction, limits) } else { parse_rate(line, rate) },
+    target: parse_target(line, direction, target),
   }
-
-  (target, target_ceiling) = parse_target(line, direction, target_word)
-  ramp = Ramp { direction, rate, target }
-  Segment { line_number: line.number, ramp, hold: 0s, rate_ceiling, target_ceiling }
 }
 
-// Returns the rate to fire at, and its ceiling.
-fn parse_rate(line: Line, word: Str) -> (Rate, Degrees) {
+fn parse_rate(line: Line, word: Str) -> Rate {
   per_hour = word.strip_suffix("/h")
     else fail line.mistake("expected a rate like 100/h, but found \"{word}\"")
   number = parse_number(line, per_hour)
   if number.amount == 0 { fail line.mistake("a rate has to be above 0") }
-  rate = Rate.of(number.celsius_rate())
+  Rate.of(number.celsius_rate())
     else fail line.mistake("a rate has to be at least 0.1/h in Celsius, but found \"{word}\"")
-  (rate, number.rate_ceiling())
 }
 
-// Returns the temperature to go to, and its ceiling.
-fn parse_target(line: Line, direction: Direction, word: Str) -> (Degrees, Degrees) {
-  number = parse_number(line, word)
-  (some(target), some(ceiling)) = (number.celsius_target(direction), number.temperature_ceiling())
+fn parse_target(line: Line, direction: Direction, word: Str) -> Rounded {
+  parse_number(line, word).celsius_target(direction)
     else fail line.mistake("a temperature can't be below 32F, but found \"{word}\"")
-  (target, ceiling)
 }
 
 fn parse_number(line: Line, word: Str) -> Number {
@@ -169,7 +149,7 @@ fn full_rate(line: Line, direction: Direction, limits: Limits) -> Rate {
     fail line.mistake("\"full\" can't be used, as the kiln file has no lag")
   }
 
-  Rate.of(limits.max_rate(direction))
+  Rate.of(Rounded.exactly(limits.max_rate(direction)))
     else fail line.mistake("\"full\" can't be used, as the kiln's max_{direction.name} is 0")
 }
 

@@ -1,4 +1,6 @@
 import ./limits { Waiting }
+import ./ramp { celsius_ramp }
+import ./setpoint { Degrees }
 
 const basic = Limits { max_temperature: 1300, max_climb: 300, max_cool: 112.5, runaway: 40 }
 const patient = Limits { ..basic, waiting: Waiting { lag: 5, max_wait: 10m } }
@@ -10,20 +12,8 @@ fn complaint(text: Str, limits: Limits = basic) -> Text {
 
 test "a schedule is a list of ramps, each with an optional hold" {
   expect parse("# glaze\nclimb 100/h to 1,220.5 hold 1h30m\ncool 7.5/h to 800\n", basic) == [
-    Segment {
-      line_number: 2,
-      ramp: Ramp { direction: :climb, rate: 100, target: 1220.5 },
-      hold: 90m,
-      rate_ceiling: 100,
-      target_ceiling: 1220.5,
-    },
-    Segment {
-      line_number: 3,
-      ramp: Ramp { direction: :cool, rate: 7.5, target: 800 },
-      hold: 0s,
-      rate_ceiling: 7.5,
-      target_ceiling: 800,
-    },
+    Segment { line_number: 2, ramp: celsius_ramp(:climb, 100, 1220.5), hold: 90m },
+    Segment { line_number: 3, ramp: celsius_ramp(:cool, 7.5, 800), hold: 0s },
   ]
 }
 
@@ -49,19 +39,18 @@ test "full needs a lag, and a limit above 0" {
 }
 
 type Seconds = Int where 0 <= it <= 1_000_000_000
+type AboveZero = Degrees where it > 0
 
-test "any ramp and hold read back as they're written" (ramp: Ramp, seconds: Seconds) {
-  move = "{ramp.direction.name} {lines.format_degrees(ramp.rate)}/h to {lines.format_degrees(ramp.target)}"
+test "any ramp and hold read back as they're written" (
+  direction: Direction,
+  rate: AboveZero,
+  target: Degrees,
+  seconds: Seconds,
+) {
+  move = "{direction.name} {lines.format_degrees(rate)}/h to {lines.format_degrees(target)}"
   hold = "{seconds / 3600}h{seconds / 60 % 60}m{seconds % 60}s"
-  expect parse("{move} hold {hold}", basic) == [
-    Segment {
-      line_number: 1,
-      ramp,
-      hold: seconds * 1s,
-      rate_ceiling: ramp.rate,
-      target_ceiling: ramp.target,
-    },
-  ]
+  expect parse("{move} hold {hold}", basic)
+    == [Segment { line_number: 1, ramp: celsius_ramp(direction, rate, target), hold: seconds * 1s }]
 }
 
 test complaint {
@@ -75,8 +64,12 @@ test complaint {
   "climb 1/h to 600 hold -5m" => `1: expected a time like 20m or 1h30m, but found "-5m"`
 }
 
-fn as_fired(text: Str) -> List<(Int, Ramp, Duration)> {
-  parse(text, patient).map(segment => (segment.line_number, segment.ramp, segment.hold))
+// All of each segment but its ceilings.
+fn as_fired(text: Str) -> List<(Int, Direction, Degrees, Degrees, Duration)> {
+  parse(text, patient).map(segment => {
+    ramp = segment.ramp
+    (segment.line_number, ramp.direction, ramp.rate.fired, ramp.target.fired, segment.hold)
+  })
 }
 
 test "a schedule in Fahrenheit reads as its Celsius numbers, and full goes with it" {
