@@ -1,15 +1,15 @@
-// The command line: reads the files that it names, runs a command and chooses the exit code.
+// The command line: reads the files that it names, and runs a command.
 must only panic explicitly
 
 import cli
 import io
 import sockets
-import system
 import unix { Process }
 import ./controller { Controller }
 import ./device { Device, NotAController }
+import ./ending { Ending, conclude, is_terminal_warned, means_cut_power }
 import ./firing { Outcome }
-import ./journal { Abort, Journal }
+import ./journal { Journal }
 import ./limits
 import ./lines { Mistake }
 import ./live { Live }
@@ -20,7 +20,6 @@ import ./progress { Progress }
 import ./reminder { Reminder }
 import ./report
 import ./schedule
-import ./screen
 import ./simulation { Breakdown, Cue, Simulation, Speed }
 
 // So the claims of these two cover every write that the program makes to a controller.
@@ -104,117 +103,62 @@ fn run_simulation(checked: Plan, options: Simulate) -> Outcome {
   }
 }
 
-// `fire` took charge of a controller, but couldn't start its log.
-type NotStarted { error: io.Error, is_element_off: Bool }
+type LogStart = started(LogFile) | failed(io.Error)
 
-fn run_firing(checked: Plan, options: Fire) -> Outcome {
+fn start_log(file: cli.File) -> LogStart {
+  log = LogFile.create(file.path(), "firing at {Clock.now()}") catch error { return :failed(error) }
+  :started(log)
+}
+
+fn run_firing(checked: Plan, options: Fire) -> Ending {
   sockets.receive_signals(live.signals(Process.system()), queue => {
     // A panic in the device, the log or the progress lines would leave the element on.
     claim never panics
 
     with Controller = Device.open(options.controller.path()) {
-      log = LogFile.create(options.log.path(), "firing at {Clock.now()}") catch error {
-        // A run that was killed leaves its log behind, and its element on.
-        with Operator = Live { queue, began: Clock.monotonic() }, Operator = Reminder {} {
-          fail NotStarted { error, is_element_off: firing.turn_off() }
+      // The firing's clock begins after this, which may wait for the disk.
+      start = start_log(options.log)
+      with Operator = Live { queue, began: Clock.monotonic() }, Operator = Reminder {} {
+        match take start {
+          :started(log) => with Journal = take log,
+              Journal = Progress { period: 1m, patience: 100ms } {
+            Ending.fired(firing.fire(checked))
+          }
+          :failed(error) => {
+            // A run that was killed leaves its log behind, and its element on.
+            is_element_off = firing.turn_off()
+            Ending.not_started(error.unquoted(), is_element_off)
+          }
         }
-      }
-
-      with Journal = take log,
-          Journal = Progress { period: 1m, patience: 100ms },
-          Operator = Live { queue, began: Clock.monotonic() },
-          Operator = Reminder {} {
-        firing.fire(checked)
       }
     }
   })
 }
 
-const element_warning = "THE ELEMENT MAY STILL BE ON. Cut the kiln's power."
-const heating_warning = "THE KILN MAY STILL BE HEATING. Cut the kiln's power."
-
-table warning_for(is_element_off: Bool, abort: Abort?) -> Str? {
-  false | _                       => element_warning
-  true  | some(:too_hot(_, _, _)) => heating_warning
-  true  | _                       => none
-}
-
-// Reports all that went wrong. The exit code is that of the worst, which comes last.
-fn conclude(outcome: Outcome) -> u8 {
-  claim (result == 4) == (not outcome.is_element_off or outcome.abort is some(:too_hot(_, _, _)))
-  claim (result == 0) == (outcome.abort is none and outcome.is_element_off and outcome.is_log_saved)
-
-  var exit_code: u8 = 0
-  if not outcome.is_log_saved { exit_code = complain(2, "the log is incomplete") }
-  if outcome.abort is some(abort) {
-    exit_code = complain(3, "aborted: {report.describe_abort(abort)}")
-  }
-
-  if warning_for(outcome.is_element_off, outcome.abort) is some(warning) {
-    exit_code = complain(4, warning)
-  }
-
-  exit_code
-}
-
-fn conclude_unstarted(failure: NotStarted) -> u8 {
-  claim (result == 4) == not failure.is_element_off
-
-  _ = complain(2, failure.error.unquoted())
-  if not failure.is_element_off { return complain(4, element_warning) }
-  complain(2, "no firing was started, and the element was told to turn off")
-}
-
-spec fn is_terminal_warned() -> Bool {
-  screen.is_standard_error returned true
-    or last screen.try_to_write_line returned true
-    or screen.write_line called
-}
-
-// Runs `tell_standard_error`, and sees that its warning also reaches the terminal. Either of them
-// may be stalled, so the terminal is tried first, but only waited for afterward.
-fn warn_terminal(warning: Str?, tell_standard_error: fn() -> u8) -> u8 {
-  claim warning is none or is_terminal_warned()
-
-  message = warning else return tell_standard_error()
-  line = "kiln: {message}"
-  is_covered = screen.is_standard_error() or screen.try_to_write_line(line)
-  exit_code = tell_standard_error()
-  if not is_covered { screen.write_line(line) }
-  exit_code
-}
-
-fn run(command: Command) -> u8 {
+fn run(command: Command) -> Ending {
   match command {
     :check(file, options) => {
       io.write_stdout(report.timetable(load_plan(file, options.kiln)))
-      0
+      :checked
     }
-    :simulate(file, options) => conclude(run_simulation(load_plan(file, options.kiln), options))
-    :fire(file, options) => {
-      outcome = run_firing(load_plan(file, options.kiln), options)
-      warn_terminal(warning_for(outcome.is_element_off, outcome.abort), () => conclude(outcome))
-    }
+    :simulate(file, options) => :fired(run_simulation(load_plan(file, options.kiln), options))
+    :fire(file, options) => run_firing(load_plan(file, options.kiln), options)
   }
-}
-
-fn complain(exit_code: u8, message: Str) -> u8 {
-  io.report(exit_code, "kiln: {system.unquoted_line(message)}")
 }
 
 fn main() -> u8 {
   // Nobody walks away from a kiln that's too hot, whatever else has gone wrong.
   claim not firing.fire returned Outcome { abort: some(:too_hot(_, _, _)), .. }
-    or (result == 4
-      and last complain(_, message) returned _
+    or (means_cut_power(result)
+      and last ending.complain(message) returned _
       and message.ends_with("Cut the kiln's power."))
 
   // Once it has taken charge of a controller, there's no way out without element-off.
   claim after Device.open returned _ { Device.write(_, :element, 0) called }
-  claim not Device.open returned _ or last Device.write returned :done or result == 4
+  claim not Device.open returned _ or last Device.write returned :done or means_cut_power(result)
 
   // Whenever `fire` says to cut the power, the terminal gets that too.
-  claim not Device.open returned _ or result != 4 or is_terminal_warned()
+  claim not Device.open returned _ or not means_cut_power(result) or is_terminal_warned()
 
   // It takes charge of none for a wrong option, or a schedule or limits that it can't use.
   claim before Device.open(_) { load_plan returned _ }
@@ -225,13 +169,13 @@ fn main() -> u8 {
   }
 
   command = cli.read<Command>("kiln") catch e { return cli.report(e) }
-  run(command) catch e {
+  how_it_ended = run(command) catch e {
     match e {
-      Refused(refused) => complain(1, refused.message)
-      NotAController(_) => complain(2, "--controller isn't a kiln controller's registers")
-      NotStarted(failure) =>
-        warn_terminal(warning_for(failure.is_element_off, none), () => conclude_unstarted(failure))
-      io.Error(error) => complain(2, error.unquoted())
+      Refused(refused) => :refused(refused.message)
+      NotAController(_) => :file_trouble("--controller isn't a kiln controller's registers")
+      io.Error(error) => :file_trouble(error.unquoted())
     }
   }
+
+  conclude(how_it_ended, is_kiln_real: command is :fire(_, _))
 }
