@@ -1,7 +1,8 @@
 // Runs a plan on the controller. A panic here would leave the element on.
 must not panic
 
-part firing/segments, firing/timing, firing/readings, firing/shutdown, firing/terms
+part firing/segments, firing/timing, firing/readings, firing/shutdown
+part firing/terms, firing/proof_terms
 
 import half { F16 }
 import ./controller { Controller, Fault, Output, Reading }
@@ -149,7 +150,7 @@ pub fn fire(plan: Plan) -> Outcome {
       and (Firing.begin never called
         or (last Firing.begin(_, segment) returned _
           and firing.direction == segment.ramp.direction
-          and firing.has_latest_judgment()))
+          and firing.is_wait_as_judge_left_it()))
   }
 
   var abort: Abort? = none

@@ -19,7 +19,7 @@ fn Firing.step(edit self, setpoint: Setpoint) {
   }
 
   claim if succeeds {
-    is_judged_fairly(self, old self) and @is_judged() and @has_latest_reading()
+    keeps_track_of_kiln(self, old self) and @waits_just_when_behind() and @has_latest_reading()
   }
 
   // Paused or not, no step gets past a kiln that's been behind for the longest wait.

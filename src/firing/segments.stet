@@ -37,7 +37,7 @@ fn run(plan: Plan) {
     prove register_holds(firing.setpoint)
     firing.follow(segment)
     prove register_holds(firing.setpoint)
-    prove firing.is_judged()
+    prove firing.waits_just_when_behind()
     if segment.hold > 0s { firing.hold(segment) }
     if firing.waited is some(time) { log(:waited(time)) }
   }
@@ -93,7 +93,9 @@ fn Firing.begin(edit self, segment: Segment) {
 
   claim if succeeds { @kept_for == 0s }
   claim if succeeds {
-    @direction == segment.ramp.direction and @is_judged() and @has_latest_judgment()
+    @direction == segment.ramp.direction
+      and @waits_just_when_behind()
+      and @is_wait_as_judge_left_it()
   }
 
   claim if succeeds and old @behind_since is none and @behind_since is some(since) { since == @now }
@@ -141,13 +143,16 @@ fn Firing.follow(edit self, segment: Segment) {
       }
   }
 
-  claim if succeeds { is_judged_fairly(self, old self) and @behind_since is none }
-  claim before Firing.step(firing, _) { is_judged_fairly(firing, old self) }
-  claim before Firing.read_clock(firing) { knows_if_behind(firing, old self) }
+  claim if succeeds {
+    keeps_track_of_kiln(self, old self) and @behind_since is none
+  }
+
+  claim before Firing.step(firing, _) { keeps_track_of_kiln(firing, old self) }
+  claim before Firing.read_clock(firing) { is_clock_stopped_if_behind(firing, old self) }
   claim before Controller.write(_, word) {
     setpoint_in(word) is some(to)
       and (not is_behind_after(old self)
-        or not (old self).is_judged()
+        or not (old self).waits_just_when_behind()
         or register_holds(to)
         or (Controller.write never called and to == old @setpoint))
   }
@@ -160,7 +165,7 @@ fn Firing.follow(edit self, segment: Segment) {
     invariant @setpoint <= max(old @setpoint, segment.ramp.hold_setpoint())
     invariant writes_end_on(@setpoint) and is_timed_fairly(self, old self)
     invariant Firing.start_timing never called or register_holds(@setpoint)
-    invariant is_judged_fairly(self, old self)
+    invariant keeps_track_of_kiln(self, old self)
 
     prove next.wait > 0s by {
       values_are_in_order(@setpoint, next.setpoint)
@@ -176,7 +181,7 @@ fn Firing.follow(edit self, segment: Segment) {
   // The ramp isn't over until the kiln has caught up.
   if @behind_since is not none {
     @keep(0s)
-    prove is_judged_fairly(self, old self)
+    prove keeps_track_of_kiln(self, old self)
   }
 }
 
@@ -190,9 +195,12 @@ fn Firing.hold(edit self, segment: Segment) {
   claim @setpoint == old @setpoint and Firing.start_timing never called
   claim if succeeds { @kept_for >= segment.hold }
   claim if succeeds { writes_end_on(@setpoint) and is_timed_fairly(self, old self) }
-  claim if succeeds { is_judged_fairly(self, old self) and @behind_since is none }
-  claim before Firing.step(firing, _) { is_judged_fairly(firing, old self) }
-  claim before Firing.read_clock(firing) { knows_if_behind(firing, old self) }
+  claim if succeeds {
+    keeps_track_of_kiln(self, old self) and @behind_since is none
+  }
+
+  claim before Firing.step(firing, _) { keeps_track_of_kiln(firing, old self) }
+  claim before Firing.read_clock(firing) { is_clock_stopped_if_behind(firing, old self) }
 
   log(:hold(segment))
   @keep(segment.hold)

@@ -101,77 +101,7 @@ spec fn is_kiln_behind(limits: Limits) -> Bool {
     and trails(limits, segment.ramp.direction, written, reading)
 }
 
-spec fn Firing.has_latest_judgment(self) -> Bool {
+// Whether nothing has begun, ended or restarted a wait for the kiln since `judge` last ran.
+spec fn Firing.is_wait_as_judge_left_it(self) -> Bool {
   last Firing.judge(judged) returned _ and @behind_since == judged.behind_since
-}
-
-// The rest only carry the proof through the helpers. No claim of `fire` uses them.
-
-// Like `register_holds`, for a helper that may have nothing to write.
-spec fn writes_end_on(setpoint: Setpoint) -> Bool {
-  Controller.write never called or register_holds(setpoint)
-}
-
-// Whether a write only repeats this setpoint, while all is well.
-spec fn is_rewrite(register: Output, word: u16, setpoint: Setpoint) -> Bool {
-  register == :setpoint
-    and setpoint_in(word) == setpoint
-    and writes_end_on(setpoint)
-    and Firing.start_timing never called
-    and not has_gone_wrong()
-}
-
-// When the setpoint would have begun, if there had been no pauses.
-spec fn Firing.kept_since(self) -> Int { @now.micros() - @kept_for.micros() }
-
-// Whether `firing` counts no time from before its setpoint was last timed. If this call hasn't
-// timed one, it's compared with `before`.
-spec fn is_timed_fairly(firing: Firing, before: Firing) -> Bool {
-  (firing.now == before.now or has_clock_reached(firing.now.micros()))
-    and firing.now >= before.now
-    and if last Firing.start_timing(timed) returned _ {
-      firing.setpoint == timed.setpoint
-        and firing.kept_since() >= timed.now.micros() >= before.now.micros()
-    } else {
-      firing.setpoint == before.setpoint and firing.kept_since() >= before.kept_since()
-    }
-}
-
-// Whether it counts the kiln as behind just when its own reading and setpoint say so.
-spec fn Firing.is_judged(self) -> Bool {
-  (@behind_since is not none) == trails(@limits, @direction, @setpoint, @reading)
-}
-
-spec fn Firing.has_latest_reading(self) -> Bool {
-  last check_reading(written, reading, _) returned _
-    and written == @setpoint
-    and reading == @reading
-}
-
-// Whether `firing` has judged the latest reading by the same lag and direction as `before`. If this
-// call has taken no reading, it has the one from `before`, and is only as right about it.
-spec fn is_judged_fairly(firing: Firing, before: Firing) -> Bool {
-  (firing.is_judged() or not before.is_judged())
-    and firing.limits == before.limits
-    and firing.direction == before.direction
-    and (firing.has_latest_reading()
-      or (check_reading never called
-        and firing.setpoint == before.setpoint
-        and firing.reading == before.reading))
-    and (firing.has_latest_judgment()
-      or (Firing.judge never called and firing.behind_since == before.behind_since))
-}
-
-// Like `is_kiln_behind`, for a helper that began as `before`, and may have taken no reading.
-spec fn is_behind_after(before: Firing) -> Bool {
-  if last check_reading(written, reading, _) returned _ {
-    trails(before.limits, before.direction, written, reading)
-  } else {
-    check_reading never called
-      and trails(before.limits, before.direction, before.setpoint, before.reading)
-  }
-}
-
-spec fn knows_if_behind(firing: Firing, before: Firing) -> Bool {
-  firing.behind_since is not none or not is_behind_after(before) or not before.is_judged()
 }

@@ -14,14 +14,14 @@ fn Firing.keep(edit self, time: Duration) {
   claim before Controller.write(register, word) { is_rewrite(register, word, old @setpoint) }
   claim if succeeds { @kept_for >= time and @is_running() }
   claim if succeeds { writes_end_on(@setpoint) and is_timed_fairly(self, old self) }
-  claim if succeeds { not has_gone_wrong() and is_judged_fairly(self, old self) }
-  claim before Firing.step(firing, _) { is_judged_fairly(firing, old self) }
-  claim before Firing.read_clock(firing) { knows_if_behind(firing, old self) }
+  claim if succeeds { not has_gone_wrong() and keeps_track_of_kiln(self, old self) }
+  claim before Firing.step(firing, _) { keeps_track_of_kiln(firing, old self) }
+  claim before Firing.read_clock(firing) { is_clock_stopped_if_behind(firing, old self) }
 
   loop {
     invariant not has_gone_wrong() and not has_read_far_above(old @limits)
     invariant writes_end_on(@setpoint)
-    invariant is_timed_fairly(self, old self) and is_judged_fairly(self, old self)
+    invariant is_timed_fairly(self, old self) and keeps_track_of_kiln(self, old self)
 
     @read_clock()
     until_step = @stepped_at + step_period - @now
