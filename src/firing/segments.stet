@@ -7,9 +7,7 @@ fn run(plan: Plan) {
   claim if has_read_far_above(plan.limits) { fails Abort.too_hot(_, _, _) }
   claim if succeeds { not has_gone_wrong() and has_asked_in_every_segment() }
   claim if succeeds { Firing.finish returned _ and has_passed_since_last_segment() }
-  claim if succeeds {
-    Firing.begin.calls.size == plan.segments.size and is_segment_over(plan)
-  }
+  claim if succeeds { is_every_segment_over(plan) }
 
   spec hottest = round_down(exact(plan.limits.max_temperature))
   var firing = start(plan.segments[0].ramp, plan.limits)
