@@ -1,4 +1,10 @@
 // Runs a plan on the controller. A panic here would leave the element on.
+//
+// `fire` runs the segments, and then shuts down. A segment spends its time in `keep`, which makes a
+// `step` every second, and each step judges a reading.
+//
+// The rules are the claims of `fire`, and those in the parts that are marked "Rule". The claims
+// below a line that says "For the proof" only carry the proof of those from one helper to the next.
 must not panic
 
 part firing/segments, firing/timing, firing/readings, firing/shutdown

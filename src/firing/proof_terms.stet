@@ -1,5 +1,5 @@
 // Terms that only carry the proof through the helpers. No rule uses them, so a mistake here can
-// fail a proof, but can't change what's proved.
+// fail a proof, but can't weaken a rule.
 part of firing
 
 // Like `register_holds`, for a helper that may have nothing to write.
@@ -35,12 +35,6 @@ spec fn is_timed_fairly(firing: Firing, before: Firing) -> Bool {
 // Whether it's waiting for the kiln just when its own reading and setpoint say that it should be.
 spec fn Firing.waits_just_when_behind(self) -> Bool {
   (@behind_since is not none) == trails(@limits, @direction, @setpoint, @reading)
-}
-
-spec fn Firing.has_latest_reading(self) -> Bool {
-  last check_reading(written, reading, _) returned _
-    and written == @setpoint
-    and reading == @reading
 }
 
 // Whether a helper that began as `before` has kept its limits and direction, holds the latest

@@ -6,23 +6,14 @@ const max_overheat = 50
 
 // Writes a setpoint, and reads back the thermocouple.
 fn Firing.step(edit self, setpoint: Setpoint) {
-  claim (fails Abort.too_hot(_, _, _)) == has_run_hot()
-  claim if has_read_far_above(old @limits) { fails Abort.too_hot(_, _, _) }
-  claim if succeeds { @setpoint == setpoint and register_holds(setpoint) }
-  claim if succeeds { is_timed_fairly(self, old self) }
-  claim if setpoint == old @setpoint { Firing.start_timing never called }
-  claim if succeeds { not has_gone_wrong() }
+  // Rule: a step only passes on a reading that's within the margin.
   claim if succeeds {
     any controller.read_temperature returned reading {
       (value(reading) - value(setpoint)).abs() <= exact(@limits.runaway)
     }
   }
 
-  claim if succeeds {
-    keeps_track_of_kiln(self, old self) and @waits_just_when_behind() and @has_latest_reading()
-  }
-
-  // Paused or not, no step gets past a kiln that's been behind for the longest wait.
+  // Rule: paused or not, no step gets past a kiln that's been behind for the longest wait.
   claim if succeeds and trails(@limits, @direction, @setpoint, @reading) {
     if old @behind_since is some(since) {
       @behind_since == since
@@ -33,11 +24,21 @@ fn Firing.step(edit self, setpoint: Setpoint) {
     }
   }
 
+  // Rule: that's judged by this step's own readings of the kiln and the clock.
+  claim before Firing.check_for_stall(firing) { firing.has_latest_reading() }
   claim if succeeds {
     any Operator.now() returned now { now <= @stepped_at }
   }
 
-  claim before Firing.check_for_stall(firing) { firing.has_latest_reading() }
+  // For the proof.
+  claim is_heat_reported(fails Abort.too_hot(_, _, _), old @limits)
+  claim if succeeds { @setpoint == setpoint and register_holds(setpoint) }
+  claim if succeeds { is_timed_fairly(self, old self) }
+  claim if setpoint == old @setpoint { Firing.start_timing never called }
+  claim if succeeds { not has_gone_wrong() }
+  claim if succeeds {
+    keeps_track_of_kiln(self, old self) and @waits_just_when_behind() and @has_latest_reading()
+  }
 
   controller.write_setpoint(setpoint)
 
@@ -70,6 +71,7 @@ fn Firing.judge(edit self) {
 }
 
 fn Firing.is_behind(self) -> Bool {
+  // Rule: a kiln is behind just when it trails the setpoint by more than the lag.
   claim result == trails(@limits, @direction, @setpoint, @reading)
 
   waiting = @limits.waiting else return false
@@ -82,6 +84,7 @@ fn Firing.is_behind(self) -> Bool {
 }
 
 fn check_reading(setpoint: Setpoint, reading: Reading, limits: Limits) {
+  // For the proof.
   claim (fails Abort.too_hot(_, _, _))
     == (is_above(reading, setpoint, exact(limits.runaway)) or is_far_above(reading, limits))
 
@@ -97,6 +100,7 @@ fn check_reading(setpoint: Setpoint, reading: Reading, limits: Limits) {
 // Waiting mustn't hide a worn element or a stuck reading. This goes by the real clock, so that a
 // pause can't either.
 fn Firing.check_for_stall(self) {
+  // For the proof.
   claim if fails {
     (fails Abort.too_hot(_, _, _)) == is_above(@reading, @setpoint, 0)
   }

@@ -2,9 +2,9 @@
 part of firing
 
 fn run(plan: Plan) {
+  // For the proof.
   claim Journal.close never called
-  claim (fails Abort.too_hot(_, _, _)) == has_run_hot()
-  claim if has_read_far_above(plan.limits) { fails Abort.too_hot(_, _, _) }
+  claim is_heat_reported(fails Abort.too_hot(_, _, _), plan.limits)
   claim if succeeds { not has_gone_wrong() and has_asked_in_every_segment() }
   claim if succeeds { Firing.finish returned _ and has_passed_since_last_segment() }
   claim if succeeds { is_every_segment_over(plan) }
@@ -46,8 +46,9 @@ fn run(plan: Plan) {
 // The first ramp begins at the kiln's own temperature, or at its hold if the kiln is warmer.
 fn start(first: Ramp, limits: Limits) -> Firing {
   proved require first.direction == :climb
-  claim (fails Abort.too_hot(_, _, _)) == has_run_hot()
-  claim if has_read_far_above(limits) { fails Abort.too_hot(_, _, _) }
+
+  // For the proof.
+  claim is_heat_reported(fails Abort.too_hot(_, _, _), limits)
   claim before Controller.write(_, _) { not has_read_far_above(limits) }
   claim if succeeds { has_clock_reached(result.now.micros()) }
   claim if succeeds {
@@ -84,7 +85,12 @@ fn start(first: Ramp, limits: Limits) -> Firing {
 }
 
 fn Firing.begin(edit self, segment: Segment) {
+  // Rule: a wait that begins with a segment is counted from that moment.
+  claim if succeeds and old @behind_since is none and @behind_since is some(since) { since == @now }
+
+  // For the proof.
   claim @setpoint == old @setpoint
+  claim @limits == old @limits and @reading == old @reading
   claim if succeeds {
     Firing.start_timing returned _ and is_timed_fairly(self, old self)
   }
@@ -96,9 +102,6 @@ fn Firing.begin(edit self, segment: Segment) {
       and @is_wait_as_judge_left_it()
   }
 
-  claim if succeeds and old @behind_since is none and @behind_since is some(since) { since == @now }
-  claim @limits == old @limits and @reading == old @reading
-
   log(:ramp(segment))
   @start_timing()  // Time spent in a hold doesn't pay for this ramp's first step.
   @direction = segment.ramp.direction
@@ -108,8 +111,16 @@ fn Firing.begin(edit self, segment: Segment) {
 
 fn Firing.follow(edit self, segment: Segment) {
   proved require not overshoots(segment.ramp, @setpoint) and @kept_for == 0s
-  claim (fails Abort.too_hot(_, _, _)) == has_run_hot()
-  claim if has_read_far_above(old @limits) { fails Abort.too_hot(_, _, _) }
+
+  // Rule: each change waits for the rate by the schedule's clock, which has to be running.
+  claim before Firing.step(firing, to) {
+    to == firing.setpoint
+      or (firing.is_running()
+        and is_within_rate(segment.ramp.rate, firing.setpoint, to, firing.kept_for.micros()))
+  }
+
+  // For the proof.
+  claim is_heat_reported(fails Abort.too_hot(_, _, _), old @limits)
   claim before Controller.write(_, _) { not has_read_far_above(old @limits) }
   claim if succeeds { not has_gone_wrong() and Operator.wait called }
   claim before Controller.write(register, word) {
@@ -118,12 +129,6 @@ fn Firing.follow(edit self, segment: Segment) {
       and setpoint_in(word) is some(setpoint)
       and not overshoots(segment.ramp, setpoint)
       and setpoint <= max(old @setpoint, segment.ramp.hold_setpoint())
-  }
-
-  claim before Firing.step(firing, to) {
-    to == firing.setpoint
-      or (firing.is_running()
-        and is_within_rate(segment.ramp.rate, firing.setpoint, to, firing.kept_for.micros()))
   }
 
   claim if succeeds { @setpoint == segment.ramp.hold_setpoint() }
@@ -185,13 +190,16 @@ fn Firing.follow(edit self, segment: Segment) {
 
 fn Firing.hold(edit self, segment: Segment) {
   proved require @setpoint == segment.ramp.hold_setpoint()
-  claim (fails Abort.too_hot(_, _, _)) == has_run_hot()
-  claim if has_read_far_above(old @limits) { fails Abort.too_hot(_, _, _) }
+
+  // Rule: a hold lasts for all of its time by the schedule's clock.
+  claim if succeeds { @kept_for >= segment.hold }
+
+  // For the proof.
+  claim is_heat_reported(fails Abort.too_hot(_, _, _), old @limits)
   claim before Controller.write(_, _) { not has_read_far_above(old @limits) }
   claim if succeeds { not has_gone_wrong() }
   claim before Controller.write(register, word) { is_rewrite(register, word, old @setpoint) }
   claim @setpoint == old @setpoint and Firing.start_timing never called
-  claim if succeeds { @kept_for >= segment.hold }
   claim if succeeds { writes_end_on(@setpoint) and is_timed_fairly(self, old self) }
   claim if succeeds {
     keeps_track_of_kiln(self, old self) and @behind_since is none

@@ -27,8 +27,11 @@ table element_event(is_element_off: Bool, abort: Abort?) -> Event {
 
 // Returns false if the controller took none of the attempts.
 pub fn turn_off() -> Bool {
-  claim before Controller.write(register, word) { register == :element and word == 0 }
+  // Rule: it writes element-off and nothing else, and says whether the last attempt was taken.
+  claim before Controller.write(register, word) { is_off(register, word) }
   claim Controller.write called and result == last Controller.write returned :done
+
+  // For the proof.
   claim before Operator.wait(time) { time <= 200ms }
 
   for _ in 1..off_attempts {

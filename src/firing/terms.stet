@@ -80,6 +80,13 @@ spec fn is_latest(reading: Reading) -> Bool {
   last controller.read_temperature returned latest and reading == latest
 }
 
+// Whether its setpoint and its reading are the ones that were checked last.
+spec fn Firing.has_latest_reading(self) -> Bool {
+  last check_reading(written, reading, _) returned _
+    and written == @setpoint
+    and reading == @reading
+}
+
 // Whether a write leaves the element off, unless a step's reading has passed.
 spec fn only_heats_after_a_step(register: Output, word: u16) -> Bool {
   register == :setpoint or word == 0 or Firing.step returned _

@@ -7,8 +7,8 @@ const step_period = 1s
 // Stays at the setpoint, watching the kiln, until it has lasted for `time` and the schedule's clock
 // is running.
 fn Firing.keep(edit self, time: Duration) {
-  claim (fails Abort.too_hot(_, _, _)) == has_run_hot()
-  claim if has_read_far_above(old @limits) { fails Abort.too_hot(_, _, _) }
+  // For the proof.
+  claim is_heat_reported(fails Abort.too_hot(_, _, _), old @limits)
   claim before Controller.write(_, _) { not has_read_far_above(old @limits) }
   claim @setpoint == old @setpoint and Firing.start_timing never called
   claim before Controller.write(register, word) { is_rewrite(register, word, old @setpoint) }
@@ -56,8 +56,9 @@ fn Firing.obey(edit self, request: Request) {
   log(if should_pause { :paused } else { :resumed })
 }
 
-// The claims count a rate's wait and a hold from the clock reading that this takes.
+// The rules of `fire` count a rate's wait and a hold from the time that this leaves in `now`.
 fn Firing.start_timing(edit self) {
+  // Rule: that time is no earlier than a fresh reading of the clock.
   claim any Operator.now() returned now { now <= @now }
 
   @read_clock()
@@ -66,7 +67,7 @@ fn Firing.start_timing(edit self) {
 
 // A clock that slipped back during a pause would otherwise get that time counted afterward.
 fn Firing.read_clock(edit self) {
-  // No ramp's or hold's time counts while the kiln is behind.
+  // Rule: no ramp's or hold's time counts while the kiln is behind.
   claim if old @behind_since is not none { @kept_for == old @kept_for }
 
   now = max(Operator.now(), @now)
