@@ -1,33 +1,28 @@
 import half { F16 }
 import ./controller { Input, Output }
+import ./journal { MemoryLog }
 import ./limits { Waiting }
 import ./plan
 import ./report
 import ./schedule
-import ./setpoint { to_half }
+import ./setpoint { degrees_of, to_half }
 import ./simulation { Breakdown, Cue, Happening, Simulation, Speed }
 
-const studio = Limits { max_temperature: 1300, max_climb: 3600, max_cool: 3600, runaway: 10 }
+// A kiln that may move by a degree a second, which keeps the firings short.
+const quick = Limits { max_temperature: 1300, max_climb: 3600, max_cool: 3600, runaway: 10 }
 
 // Starting from 1,022, this crosses 1,024, where the register's steps go from 0.5 to 1.
 const peak = "climb 600/h to 1025.9 hold 3s\ncool 900/h to 1023.1"
 
-type MemoryLog {}
-
-MemoryLog is Journal {
-  fn record(self, _time: Duration, _event: Event) -> Journal.record { :saved }
-  fn close(self) -> Journal.close { :saved }
-}
-
 with Journal = MemoryLog {}
 
 fn kiln_at(temperature: F64, cues: [Cue] = []) -> Simulation {
-  Simulation(studio, cues, temperature)
+  Simulation(quick, cues, temperature)
 }
 
 fn ask(at: Duration, request: Request) -> Cue { Cue { at, happening: :ask(request) } }
 
-fn fire_text(text: Str) -> Outcome { fire(plan.check(schedule.parse(text, studio), studio)) }
+fn fire_text(text: Str) -> Outcome { fire(plan.check(schedule.parse(text, quick), quick)) }
 
 // Each change of setpoint that the log has, with its time.
 fn changes() -> Text {
@@ -271,7 +266,7 @@ test "a paused firing still aborts" {
   }
 }
 
-const patient = Limits { ..studio, waiting: Waiting { lag: 2, max_wait: 10s } }
+const patient = Limits { ..quick, waiting: Waiting { lag: 2, max_wait: 10s } }
 
 // A kiln that follows a script, whatever its setpoint is. Each reading lasts from its time on.
 type Scripted { readings: List<(Duration, F64)> }
@@ -555,7 +550,7 @@ test "no change overshoots, beats its rate or cuts a hold short, however unstead
   hiccups: List<Hiccup>,
   write_millis: Millis,
 ) {
-  checked = plan_of(legs, studio) else return
+  checked = plan_of(legs, quick) else return
   var bench = Bench { hiccups, write_time: write_millis * 1ms }
   outcome = with Controller, Operator = edit bench { fire(checked) }
   expect outcome.abort is none or hiccups.has(:early(:stop))
@@ -608,8 +603,6 @@ type Auditor {
   rows_due: List<Text> = [],  // what the log has yet to say of this segment's wait
   was_behind: Bool = false,
 }
-
-fn degrees_of(setpoint: Setpoint) -> F64 { F64(to_half(setpoint).to_f32()) }
 
 fn Auditor.judge(edit self) {
   segment = @segment else return

@@ -1,14 +1,16 @@
-fn complaint(text: Str) -> Text {
-  _ = parse(text) catch mistake { return "{mistake.line_number else 0}: {mistake.message}" }
-  "accepted"
-}
+import ./lines { verdict_of }
+
+// The example kiln without its lag, so that nothing waits.
+pub const no_lag = Limits { max_temperature: 1300, max_climb: 300, max_cool: 150, runaway: 40 }
+
+fn limits_verdict(text: Str) -> Text { verdict_of(() => parse(text)) }
 
 test "the limits can come in any order" {
   expect parse("runaway 40\nmax_cool 150.5\nmax_climb 300\nmax_temperature 1,300")
     == Limits { max_temperature: 1300, max_climb: 300, max_cool: 150.5, runaway: 40 }
 }
 
-test complaint {
+test limits_verdict {
   "max_temperature 1\nmax_climb 1\nmax_cool 1" => "0: runaway is missing"
   "runaway 40\nrunaway 50"                     => "2: runaway is given twice"
   "max_heat 40"                                => `1: there's no limit called "max_heat"`
@@ -23,9 +25,9 @@ test "lag and max_wait are optional, and can come anywhere" {
   expect parse("lag 0.1\n{basics}max_wait 1ms").waiting == Waiting { lag: 0.1, max_wait: 1ms }
 }
 
-fn waiting_complaint(text: Str) -> Text { complaint("{basics}{text}") }
+fn waiting_verdict(text: Str) -> Text { limits_verdict("{basics}{text}") }
 
-test waiting_complaint {
+test waiting_verdict {
   "lag 5"                    => "0: lag is given without max_wait"
   "max_wait 10m"             => "0: max_wait is given without lag"
   "lag 40\nmax_wait 10m"     => "0: lag has to be below runaway, but 40 isn't below 40"

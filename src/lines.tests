@@ -1,3 +1,9 @@
+// Returns the line and the message of the mistake that `read_file` finds, or else "accepted".
+pub fn verdict_of<T>(read_file: fn() -> T fails Mistake) -> Text {
+  _ = read_file() catch mistake { return "{mistake.line_number else 0}: {mistake.message}" }
+  "accepted"
+}
+
 test parse_degrees {
   "0"       => 0
   "600"     => 600

@@ -1,11 +1,5 @@
 import sim
-
-type SavingLog {}
-
-SavingLog is Journal {
-  fn record(self, _time: Duration, _event: Event) -> Journal.record { :saved }
-  fn close(self) -> Journal.close { :saved }
-}
+import ./journal { MemoryLog }
 
 // Takes so many bytes, and then stalls for good.
 type StalledScreen { room: Int, shown: List<u8> = [], is_torn: Bool = false }
@@ -33,7 +27,7 @@ test "wherever the screen stalls, no line waits beyond its patience and no write
   lines = " 0:00:01  paused\n 0:00:02  resumed\n"
   room = each(0..=lines.size)
   with Stdout = StalledScreen { room },
-      Journal = SavingLog {},
+      Journal = MemoryLog {},
       Journal = Progress { period: 1m, patience: 100ms } {
     for (time, event) in [(1s, Event.paused), (2s, Event.resumed)] {
       Terminal.is_terminal.answer_next(true)

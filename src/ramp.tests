@@ -1,6 +1,4 @@
-import ./setpoint { to_half }
-
-fn degrees_of(setpoint: Setpoint) -> F64 { F64(to_half(setpoint).to_f32()) }
+import ./setpoint { degrees_of }
 
 pub fn celsius_ramp(direction: Direction, rate: Degrees, target: Degrees) -> Ramp {
   Ramp { direction, rate: Rounded.exactly(rate), target: Rounded.exactly(target) }

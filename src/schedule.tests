@@ -1,13 +1,13 @@
 import ./limits { Waiting }
+import ./lines { verdict_of }
 import ./ramp { celsius_ramp }
 import ./setpoint { Degrees }
 
 const basic = Limits { max_temperature: 1300, max_climb: 300, max_cool: 112.5, runaway: 40 }
 const patient = Limits { ..basic, waiting: Waiting { lag: 5, max_wait: 10m } }
 
-fn complaint(text: Str, limits: Limits = basic) -> Text {
-  _ = parse(text, limits) catch mistake { return "{mistake.line_number else 0}: {mistake.message}" }
-  "accepted"
+fn schedule_verdict(text: Str, limits: Limits = basic) -> Text {
+  verdict_of(() => parse(text, limits))
 }
 
 test "a schedule is a list of ramps, each with an optional hold" {
@@ -31,10 +31,10 @@ test "full stands for the kiln's limit in that direction" {
 
 test "full needs a lag, and a limit above 0" {
   text = "climb full to 804\ncool full to 482"
-  expect complaint(text) == `1: "full" can't be used, as the kiln file has no lag`
-  expect complaint(text, Limits { ..patient, max_climb: 0 })
+  expect schedule_verdict(text) == `1: "full" can't be used, as the kiln file has no lag`
+  expect schedule_verdict(text, Limits { ..patient, max_climb: 0 })
     == `1: "full" can't be used, as the kiln's max_climb is 0`
-  expect complaint(text, Limits { ..patient, max_cool: 0 })
+  expect schedule_verdict(text, Limits { ..patient, max_cool: 0 })
     == `2: "full" can't be used, as the kiln's max_cool is 0`
 }
 
@@ -53,7 +53,7 @@ test "any ramp and hold read back as they're written" (
     == [Segment { line_number: 1, ramp: celsius_ramp(direction, rate, target), hold: seconds * 1s }]
 }
 
-test complaint {
+test schedule_verdict {
   "\nhold 20m"                => `2: expected a line like "climb 100/h to 600 hold 20m"`
   "climb 100/h to 600 hold"   => `1: expected a line like "climb 100/h to 600 hold 20m"`
   "heat 100/h to 600"         => `1: expected "climb" or "cool", but found "heat"`
@@ -83,9 +83,9 @@ const not_a_number = "isn't a number from 0 to 65,504 with at most one decimal p
 const not_a_segment = `expected a line like "climb 100/h to 600 hold 20m"`
 
 // The line comes second, in a schedule that's in Fahrenheit.
-fn fahrenheit_complaint(line: Str) -> Text { complaint("climb 400F/h to 1,225F\n{line}") }
+fn fahrenheit_verdict(line: Str) -> Text { schedule_verdict("climb 400F/h to 1,225F\n{line}") }
 
-test fahrenheit_complaint {
+test fahrenheit_verdict {
   "cool 90F/h to 31.9F"        => `2: a temperature can't be below 32F, but found "31.9F"`
   "cool 0F/h to 900F"          => "2: a rate has to be above 0"
   "cool 90f/h to 900F"         => "2: \"90f\" {not_a_number}"
@@ -104,14 +104,15 @@ test fahrenheit_complaint {
 const mixes = "the schedule mixes Fahrenheit and Celsius"
 
 test "a mix is refused at its first line in the other scale, ahead of any other mistake" {
-  expect complaint("climb 1/h to 600F") == "1: {mixes}"
-  expect complaint("climb 100/h to 600\ncool 50/h to 20F") == "2: {mixes}"
-  expect complaint("climb 100F/h to 600F\ncool 0/h to 500F") == "2: {mixes}"
-  expect complaint("climb full to 600F\nrest\n\ncool 50F/h to 500\ncool 5/h to 4") == "4: {mixes}"
+  expect schedule_verdict("climb 1/h to 600F") == "1: {mixes}"
+  expect schedule_verdict("climb 100/h to 600\ncool 50/h to 20F") == "2: {mixes}"
+  expect schedule_verdict("climb 100F/h to 600F\ncool 0/h to 500F") == "2: {mixes}"
+  expect schedule_verdict("climb full to 600F\nrest\n\ncool 50F/h to 500\ncool 5/h to 4")
+    == "4: {mixes}"
 }
 
 test "a Celsius schedule's first mistake is the one that's named, even with a stray F after it" {
-  expect complaint("climb 0/h to 600 # 1,112F\nrest\ncool 5/h to F")
+  expect schedule_verdict("climb 0/h to 600 # 1,112F\nrest\ncool 5/h to F")
     == "1: a rate has to be above 0"
 }
 
@@ -132,6 +133,6 @@ test "a schedule is accepted exactly when its numbers are all in one scale" (wri
   }
 
   stray = numbers.first_where(number => number.1 != numbers[0].1)
-  expect complaint(text, patient)
+  expect schedule_verdict(text, patient)
     == if stray is some((line_number, _)) { "{line_number}: {mixes}" } else { "accepted" }
 }

@@ -1,16 +1,16 @@
-fn as_float(setpoint: Setpoint) -> F32 { to_half(setpoint).to_f32() }
+pub fn degrees_of(setpoint: Setpoint) -> F64 { F64(to_half(setpoint).to_f32()) }
 
 // The claims are all in terms of `value`, so this ties them to real half floats.
 test "every setpoint's value is that of the half float with its bits" {
   for setpoint in -highest..=highest {
-    expect F64(value(setpoint)) == F64(as_float(setpoint)) * 10.0 * 16_777_216.0
+    expect F64(value(setpoint)) == degrees_of(setpoint) * 10.0 * 16_777_216.0
   }
 
-  expect as_float(highest) == 65_504.0
+  expect degrees_of(highest) == 65_504.0
 }
 
 test "a temperature is rounded in the direction that's asked for" {
-  cases: [(Degrees, F32, F32)] = [
+  cases: [(Degrees, F64, F64)] = [
     (0, 0.0, 0.0),
     (20.1, 20.09375, 20.109375),
     (600, 600.0, 600.0),
@@ -23,8 +23,8 @@ test "a temperature is rounded in the direction that's asked for" {
   ]
 
   for (degrees, below, above) in cases {
-    expect as_float(round_down(exact(degrees))) == below
-    expect as_float(round_up(exact(degrees))) == above
+    expect degrees_of(round_down(exact(degrees))) == below
+    expect degrees_of(round_up(exact(degrees))) == above
   }
 }
 
@@ -33,8 +33,8 @@ test "every word decodes to its own half float, unless that's infinite or not a 
   for bits in 0..=0xFFFF {
     number = F16.from_bits(u16(bits))
     is_finite = number.to_f32().abs() <= 65_504.0
-    expect from_half(number).map(setpoint => as_float(setpoint))
-      == if is_finite { some(number.to_f32()) } else { none }
+    expect from_half(number).map(setpoint => degrees_of(setpoint))
+      == if is_finite { some(F64(number.to_f32())) } else { none }
   }
 }
 

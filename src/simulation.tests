@@ -1,6 +1,5 @@
+import ./limits { no_lag }
 import ./setpoint { exact, round_down, to_half }
-
-const studio = Limits { max_temperature: 1300, max_climb: 300, max_cool: 150, runaway: 40 }
 
 // Sets the kiln to 200 degrees, and reads it after a while.
 fn temperature_after(
@@ -11,7 +10,7 @@ fn temperature_after(
 ) -> F32 {
   var cues = List<Cue>()
   if breakdown is some(kind) { cues.push(Cue { at: 1h, happening: :break_down(kind) }) }
-  with Controller, Operator = Simulation(studio, cues, climbs: climbs, cools: cools) {
+  with Controller, Operator = Simulation(no_lag, cues, climbs: climbs, cools: cools) {
     controller.write_setpoint(round_down(exact(200)))
     controller.turn_on()
     _ = Operator.wait(time)
@@ -47,7 +46,7 @@ test "a stuck thermocouple keeps the reading that it had, and reports no fault" 
 }
 
 test "a request cuts a wait short" {
-  with Operator = Simulation(studio, [Cue { at: 90s, happening: :ask(:stop) }]) {
+  with Operator = Simulation(no_lag, [Cue { at: 90s, happening: :ask(:stop) }]) {
     expect Operator.wait(1m) is :elapsed
     expect Operator.wait(1m) is :asked(:stop)
     expect Operator.now() == 90s
