@@ -1,3 +1,4 @@
+// Examples of firings. Generated ones are in firing/bench.tests and firing/auditor.tests.
 import half { F16 }
 import ./controller { Input, Output }
 import ./journal { MemoryLog }
@@ -9,7 +10,7 @@ import ./setpoint { degrees_of, to_half }
 import ./simulation { Breakdown, Cue, Happening, Simulation, Speed }
 
 // A kiln that may move by a degree a second, which keeps the firings short.
-const quick = Limits { max_temperature: 1300, max_climb: 3600, max_cool: 3600, runaway: 10 }
+pub const quick = Limits { max_temperature: 1300, max_climb: 3600, max_cool: 3600, runaway: 10 }
 
 // Starting from 1,022, this crosses 1,024, where the register's steps go from 0.5 to 1.
 const peak = "climb 600/h to 1025.9 hold 3s\ncool 900/h to 1023.1"
@@ -20,7 +21,7 @@ fn kiln_at(temperature: F64, cues: [Cue] = []) -> Simulation {
   Simulation(quick, cues, temperature)
 }
 
-fn ask(at: Duration, request: Request) -> Cue { Cue { at, happening: :ask(request) } }
+pub fn ask(at: Duration, request: Request) -> Cue { Cue { at, happening: :ask(request) } }
 
 fn fire_text(text: Str) -> Outcome { fire(plan.check(schedule.parse(text, quick), quick)) }
 
@@ -39,13 +40,15 @@ fn changes() -> Text {
 
 fn end_time() -> Duration? { Journal.record.calls.last()?.args.time }
 
-fn expect_safe_ending() {
+pub fn expect_safe_ending() {
   expect Journal.close.calls.size == 1
   expect before Journal.close { Controller.write(:element, 0) returned :done }
   expect before Controller.write(_, _) { Journal.close never called }
   expect Controller.write.calls.last() is some(call)
     and (call.args.register, call.args.word) == (Output.element, 0)
 }
+
+// ---- Ramps and holds
 
 test "a firing climbs, holds, cools and turns the element off"
     with Controller, Operator = kiln_at(1022.0) {
@@ -114,6 +117,8 @@ test "a kiln that's far past the first hold is never turned on"
   expect Controller.write.calls.size == 1
   expect_safe_ending()
 }
+
+// ---- Aborts
 
 test "a sensor fault aborts at the next step" {
   (breakdown, fault) = each(
@@ -193,6 +198,8 @@ test "a log that fails aborts the firing" with Controller, Operator = kiln_at(10
   expect_safe_ending()
 }
 
+// ---- Shutting down
+
 test "a log that loses its ending, or can't be closed, is incomplete"
     with Controller, Operator = kiln_at(600.0) {
   // The first three rows are the step, element-on and the ramp.
@@ -241,6 +248,8 @@ test "element-off is tried every 200 ms, whatever the operator asks for meanwhil
   }
 }
 
+// ---- Pauses
+
 test "a pause puts off the rest of a ramp, which doesn't catch up"
     with Controller, Operator = kiln_at(1022.0, [ask(4s, :pause), ask(104s, :resume)]) {
   expect fire_text(peak).abort is none
@@ -266,7 +275,9 @@ test "a paused firing still aborts" {
   }
 }
 
-const patient = Limits { ..quick, waiting: Waiting { lag: 2, max_wait: 10s } }
+// ---- Waiting for the kiln
+
+pub const patient = Limits { ..quick, waiting: Waiting { lag: 2, max_wait: 10s } }
 
 // A kiln that follows a script, whatever its setpoint is. Each reading lasts from its time on.
 type Scripted { readings: List<(Duration, F64)> }
@@ -411,6 +422,8 @@ test "a sensor fault or a runaway comes before a stall at the same step" {
     == "12s aborted: {reason}"
 }
 
+// ---- The last reading, and the kiln's maximum
+
 test "the reading after the last segment aborts as a step's would, unless it's only behind" {
   (reading, ending) = each(
     (97.0, "finished"),
@@ -451,241 +464,4 @@ test "the maximum comes after a sensor fault and a runaway, and before a stall" 
 
   readings = [(0s, 103.0), (10s, reading)]
   expect story("climb 1/h to 100\ncool 1/h to 99", readings, limits: loose).last() == "10s {ending}"
-}
-
-type Millis = Int where 0 <= it <= 3000
-type Tenths = Int where 10_200 <= it <= 10_280
-type Pace = Int where 500 <= it <= 3600
-data Leg { target: Tenths, rate: Pace, hold: Millis }
-type Legs = List<Leg> where 1 <= it.size <= 8
-
-// Returns none if rounding keeps one leg from following another.
-fn plan_of(legs: Legs, limits: Limits) -> Plan? {
-  var text = "", previous = 0
-  for leg in legs {
-    verb = if leg.target >= previous { "climb" } else { "cool" }
-    text += "{verb} {leg.rate}/h to {leg.target / 10}.{leg.target % 10} hold {leg.hold}ms\n"
-    previous = leg.target
-  }
-
-  plan.check(schedule.parse(text, limits), limits) catch mistake {
-    expect mistake.message.ends_with("the register has no value between them")
-    return none
-  }
-}
-
-// What a wait really does: it may run late, or be cut short by a request.
-type Hiccup = late(Millis) | early(Request)
-
-// A machine with an unsteady clock, whose kiln is always exactly at its setpoint. It notes each
-// change of setpoint as the controller would see it, by a clock that stops during a pause.
-type Bench {
-  hiccups: List<Hiccup>,
-  write_time: Duration,
-  time: Duration = 0s,
-  is_paused: Bool = false,
-  running_time: Duration = 0s,
-  word: u16 = 0x63F8,  // 1,020
-  changes: List<(Duration, F64)> = [(0s, 1020.0)],
-  off_at: Duration = 0s,
-}
-
-fn Bench.pass(edit self, time: Duration) {
-  @time += time
-  if not @is_paused { @running_time += time }
-}
-
-fn Bench.ask(edit self, request: Request) -> Operator.wait {
-  @is_paused = match request {
-    :pause => true
-    :resume => false
-    :toggle_pause => not @is_paused
-    :stop => @is_paused
-  }
-
-  :asked(request)
-}
-
-Bench is Controller {
-  fn read(self, register: Input) -> Controller.read {
-    :word(if register == :thermocouple { @word } else { 0 })
-  }
-
-  fn write(edit self, register: Output, word: u16) -> Controller.write {
-    // A write may take effect at any point in its time, so alternate between the two ends.
-    began_at = @running_time
-    @pass(@write_time)
-    lands_at = if @changes.size % 2 == 0 { began_at } else { @running_time }
-    if register == :element and word == 0 { @off_at = began_at }
-    if register == :setpoint and word != @word {
-      expect not @is_paused
-      @word = word
-      @changes.push((lands_at, F64(F16.from_bits(word).to_f32())))
-    }
-
-    :done
-  }
-}
-
-Bench is Operator {
-  fn now(self) -> Duration { @time }
-
-  fn wait(edit self, time: Duration) -> Operator.wait {
-    match @hiccups.pop() {
-      some(:early(request)) => {
-        @pass(time / 2)
-        return @ask(request)
-      }
-      some(:late(millis)) => @pass(time + millis * 1ms)
-      none => @pass(time)
-    }
-
-    // Once the hiccups run out, this ends any pause.
-    if @hiccups.is_empty() { @ask(:resume) } else { :elapsed }
-  }
-}
-
-test "no change overshoots, beats its rate or cuts a hold short, however unsteady the clock is" (
-  legs: Legs,
-  hiccups: List<Hiccup>,
-  write_millis: Millis,
-) {
-  checked = plan_of(legs, quick) else return
-  var bench = Bench { hiccups, write_time: write_millis * 1ms }
-  outcome = with Controller, Operator = edit bench { fire(checked) }
-  expect outcome.abort is none or hiccups.has(:early(:stop))
-  expect_safe_ending()
-
-  // Each leg's changes run until the next half float along would be past its target.
-  var at = 0, holds = 0s  // the holds that the current setpoint has to last for
-  for index, leg in legs {
-    target = F64(leg.target) / 10.0
-    is_climb = index == 0 or leg.target >= legs[index - 1].target
-    loop {
-      (since, from) = bench.changes[at]
-      next = if is_climb {
-        from + if from >= 1024.0 { 1.0 } else { 0.5 }
-      } else {
-        from - if from > 1024.0 { 1.0 } else { 0.5 }
-      }
-
-      if if is_climb { next > target } else { next < target } { break }
-      (time, to) = bench.changes.get(at + 1) else {
-        expect outcome.abort == :stopped
-        return
-      }
-
-      expect if is_climb { from < to <= target } else { target <= to < from }
-      expect (to - from).abs() * 3600e6 <= F64(leg.rate * (time - since - holds).micros())
-      at += 1
-      holds = 0s
-    }
-
-    holds += leg.hold * 1ms
-  }
-
-  expect at == bench.changes.size - 1
-  expect bench.off_at - bench.changes[at].0 >= holds or outcome.abort == :stopped
-}
-
-// Reads a log by the rules in NOTES.md, in floats, and shares nothing with the firing's own
-// judgment.
-type Auditor {
-  time: Duration = 0s,
-  stepped_at: Duration = 0s,
-  is_paused: Bool = false,
-  segment: Segment? = none,
-  setpoint: F64 = 1020.0,
-  reading: F64 = 1020.0,
-  behind_at: Duration? = none,
-  ran: Duration = 0s,  // by the schedule's clock, since the segment began or the setpoint changed
-  waited: Duration = 0s,
-  rows_due: List<Text> = [],  // what the log has yet to say of this segment's wait
-  was_behind: Bool = false,
-}
-
-fn Auditor.judge(edit self) {
-  segment = @segment else return
-  ahead = (@reading - @setpoint) * if segment.ramp.direction == :climb { 1.0 } else { -1.0 }
-  @behind_at = if ahead < -2.0 { @behind_at else @time } else { none }
-  if @behind_at is not none and not @was_behind {
-    @was_behind = true
-    @rows_due = ["waiting", "waited"]
-  }
-}
-
-fn Auditor.expect_segment_over(self) {
-  segment = @segment else return
-  expect @behind_at is none and @rows_due.is_empty()
-  expect @setpoint == degrees_of(segment.ramp.hold_setpoint()) and @ran == segment.hold
-}
-
-fn Auditor.read(edit self, time: Duration, event: Event) {
-  if not @is_paused and @behind_at is none { @ran += time - @time }
-  if not @is_paused and @behind_at is not none { @waited += time - @time }
-  @time = time
-  expect time - @stepped_at <= 1s
-  if @rows_due.size == 2 { expect event == :waiting }
-
-  match event {
-    :step(setpoint, reading) => {
-      change = (degrees_of(setpoint) - @setpoint).abs()
-      if change > 0.0 {
-        expect @behind_at is none and not @is_paused
-        expect @segment is some(segment)
-          and @ran.micros() == (change * 3600e6 / F64(segment.ramp.rate.fired)).ceil().to_int()
-        @ran = 0s
-      }
-
-      (@setpoint, @reading, @stepped_at) = (degrees_of(setpoint), degrees_of(reading), time)
-      @judge()
-      if @behind_at is some(since) { expect time - since < 10s }
-    }
-    :ramp(segment) => {
-      @expect_segment_over()
-      (@segment, @ran, @waited, @was_behind) = (segment, 0s, 0s, false)
-      @judge()
-    }
-    :hold(_) => expect @behind_at is none and @ran == 0s
-    :waiting => expect @rows_due.remove(0) == "waiting"
-    :waited(total) => expect @rows_due.remove(0) == "waited" and total == @waited
-    :paused | :resumed => @is_paused = event == :paused
-    :finished => @expect_segment_over()
-    :aborted(:too_hot(:stall, _, _) | :too_cold(:stall, _, _)) =>
-      expect @behind_at is some(since) and time - since >= 10s
-    :aborted(abort) => expect abort is :too_hot(:runaway, _, _) | :too_cold(:runaway, _, _)
-    :element_on | :element_off | :element_off_but_hot | :element_unknown => {}
-  }
-}
-
-type Sluggish = Int where 0 <= it <= 2000
-type Sometime = Int where 0 <= it <= 60_000
-data Pause { at: Sometime, lasts: Sometime }
-type Pauses = List<Pause> where it.size <= 3
-type Drift = stuck_thermocouple | stuck_relay | dead_element
-
-test "a slow kiln is waited for, or given up on, just as its log's own readings call for" (
-  legs: Legs,
-  climbs: Sluggish,
-  cools: Sluggish,
-  pauses: Pauses,
-  drift: Drift?,
-  drift_at: Sometime,
-) {
-  var cues = List<Cue>()
-  for pause in pauses {
-    cues += [ask(pause.at * 1ms, :pause), ask((pause.at + pause.lasts) * 1ms, :resume)]
-  }
-
-  if drift is some(kind) and Breakdown.from_name(kind.name) is some(breakdown) {
-    cues.push(Cue { at: drift_at * 1ms, happening: :break_down(breakdown) })
-  }
-
-  checked = plan_of(legs, patient) else return
-  kiln = Simulation(patient, cues, 1020.0, Speed.read("{climbs}"), Speed.read("{cools}"))
-  with Controller, Operator = take kiln { _ = fire(checked) }
-  expect_safe_ending()
-
-  var auditor = Auditor {}
-  for call in Journal.record.calls { auditor.read(call.args.time, call.args.event) }
 }
