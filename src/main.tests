@@ -9,7 +9,7 @@ const example_kiln: Str = embed "../examples/studio.kiln"
 const glaze: Str = embed "../examples/glaze.schedule"
 
 // The example kiln without its lag, so that nothing waits.
-const studio = "max_temperature 1,300\nmax_climb 300\nmax_cool 150\nrunaway 40\n"
+const no_lag_kiln = "max_temperature 1,300\nmax_climb 300\nmax_cool 150\nrunaway 40\n"
 
 const basic_kiln = "max_temperature 1,300\nmax_climb 225\nmax_cool 112.5\nrunaway 40\n"
 const patient_kiln = "{basic_kiln}lag 5\nmax_wait 10m\n"
@@ -25,7 +25,7 @@ const abandoned: [u8] = ['K', 'C', 0, 0, 0x00, 0x4D, 0x02, 0x4D, 1, 0]
 fn with_tool(scene: fn()) {
   files: [(Str, [u8])] = [
     ("example", example_kiln),
-    ("studio", studio),
+    ("no_lag", no_lag_kiln),
     ("glaze", glaze),
     ("brief", brief),
     ("registers", idle),
@@ -48,7 +48,7 @@ test "check prints a timetable" with scenarios {
     """
 
   with_tool(() => {
-    expect run_command("check glaze --kiln studio") == CommandResult { stdout: timetable }
+    expect run_command("check glaze --kiln no_lag") == CommandResult { stdout: timetable }
     expect run_command("check glaze --kiln example") == CommandResult { stdout: timetable }
   })
 }
@@ -57,11 +57,11 @@ test "check says which file is wrong, and where" with scenarios {
   with_tool(() => {
     write_file("hot", "climb 100/h to 600\nclimb 100/h to 1400\n")
     write_file("empty", "")
-    expect run_command("check hot --kiln studio")
+    expect run_command("check hot --kiln no_lag")
       == complaint(1, "hot:2: 1,400 is above the kiln's limit of 1,300")
     expect run_command("check glaze --kiln empty")
       == complaint(1, "empty: max_temperature is missing")
-    expect run_command("check lost --kiln studio") == complaint(2, "lost: no such file or folder")
+    expect run_command("check lost --kiln no_lag") == complaint(2, "lost: no such file or folder")
   })
 }
 
@@ -94,7 +94,7 @@ test "check times full at the kiln's limit, and refuses it without a lag" with s
 
 test "a wrong option is refused before anything is fired" with scenarios {
   with_tool(() => {
-    expect run_command("fire brief --kiln studio --controller registers").exit_code == 2
+    expect run_command("fire brief --kiln no_lag --controller registers").exit_code == 2
     expect registers() == idle
   })
 }
@@ -132,7 +132,7 @@ test "simulate shows the firing, and logs every step" with scenarios {
     """
 
   with_tool(() => {
-    expect run_command("simulate brief --kiln studio --log out --pause-at 1.5s --pause-for 1s")
+    expect run_command("simulate brief --kiln no_lag --log out --pause-at 1.5s --pause-for 1s")
       == CommandResult { stdout: shown }
     expect read_file("out") == logged
   })
@@ -141,28 +141,35 @@ test "simulate shows the firing, and logs every step" with scenarios {
 test "an abort has its own exit code, and so has an element that may be on" with scenarios {
   with_tool(() => {
     open =
-      run_command("simulate brief --kiln studio --log a --fault open-thermocouple --fault-at 2s")
+      run_command("simulate brief --kiln no_lag --log a --fault open-thermocouple --fault-at 2s")
     expect (open.exit_code, open.stderr) == (3, "kiln: aborted: the thermocouple is open\n")
     expect read_file("a") is some(log)
       and log.ends_with(
         "2.000000,element,,,,\"element off\"\n2.000000,end,,,,\"aborted: the thermocouple is open\"\n"
       )
 
-    lost = run_command("simulate brief --kiln studio --log b --fault unplugged --fault-at 2s")
+    lost = run_command("simulate brief --kiln no_lag --log b --fault unplugged --fault-at 2s")
     expect lost.exit_code == 4
     expect lost.stderr.ends_with("kiln: THE ELEMENT MAY STILL BE ON. Cut the kiln's power.\n")
   })
 }
 
 const heating_warning_line = "kiln: THE KILN MAY STILL BE HEATING. Cut the kiln's power.\n"
+const element_warning_line = "kiln: THE ELEMENT MAY STILL BE ON. Cut the kiln's power.\n"
 
-// How a command ends if the kiln gets too hot at `time`, after it has shown `before`.
-fn too_hot(before: Str, time: Str, reading: Str, setpoint: Str) -> CommandResult {
-  abort = "aborted: the kiln is at {reading}, too far from the setpoint of {setpoint}\n"
+// What an abort says of the element, and the warning and exit code that go with that.
+table Element | progress: Str                                    | warning: Str         | exit_code: Int {
+  off         | "element off"                                    | ""                   | 3
+  off_but_hot | "element off, but the kiln may still be heating" | heating_warning_line | 4
+  unknown     | "the element may still be on"                    | element_warning_line | 4
+}
+
+// How a command ends if it aborts at `time`, after it has shown `before`.
+fn aborted(before: Str, time: Str, element: Element, reason: Str) -> CommandResult {
   CommandResult {
-    exit_code: 4,
-    stdout: "{before} {time}  element off, but the kiln may still be heating\n {time}  {abort}",
-    stderr: "kiln: {abort}{heating_warning_line}",
+    exit_code: element.exit_code,
+    stdout: "{before} {time}  {element.progress}\n {time}  aborted: {reason}\n",
+    stderr: "kiln: aborted: {reason}\n{element.warning}",
   }
 }
 
@@ -175,9 +182,10 @@ const first_hour_of_glaze = """
   """
 
 test "a stuck relay gets the warning to cut the power" with scenarios {
+  reason = "the kiln is at 168.1, too far from the setpoint of 128.0"
   with_tool(() => {
-    expect run_command("simulate glaze --kiln studio --log out --fault stuck-relay")
-      == too_hot(first_hour_of_glaze, "1:04:49", "168.1", "128.0")
+    expect run_command("simulate glaze --kiln no_lag --log out --fault stuck-relay")
+      == aborted(first_hour_of_glaze, "1:04:49", :off_but_hot, reason)
     expect read_file("out") is some(log)
       and log.lines().last_items(2).map(line => line.cut(',').1 else "") == [
         `element,,,,"element off, but the kiln may still be heating"`,
@@ -187,18 +195,15 @@ test "a stuck relay gets the warning to cut the power" with scenarios {
 }
 
 test "a dead element doesn't get the warning" with scenarios {
-  abort = "aborted: the kiln is at 89.9, too far from the setpoint of 130.0\n"
+  reason = "the kiln is at 89.9, too far from the setpoint of 130.0"
   with_tool(() => {
-    expect run_command("simulate glaze --kiln studio --log out --fault dead-element")
-      == CommandResult {
-        exit_code: 3,
-        stdout: "{first_hour_of_glaze} 1:06:00  element off\n 1:06:00  {abort}",
-        stderr: "kiln: {abort}",
-      }
+    expect run_command("simulate glaze --kiln no_lag --log out --fault dead-element")
+      == aborted(first_hour_of_glaze, "1:06:00", :off, reason)
   })
 }
 
 test "a relay that sticks during a pause gets the warning" with scenarios {
+  reason = "the kiln is at 90.2, too far from the setpoint of 50.0"
   shown = """
      0:00:00  setpoint 20.0, kiln 20.0
      0:00:00  element on
@@ -211,14 +216,15 @@ test "a relay that sticks during a pause gets the warning" with scenarios {
   with_tool(() => {
     write_file("soak", "climb 225/h to 50 hold 1h\n")
     expect run_command(
-      "simulate soak --kiln studio --log out --pause-at 10m --fault stuck-relay --fault-at 20m"
-    ) == too_hot(shown, "0:24:01", "90.2", "50.0")
+      "simulate soak --kiln no_lag --log out --pause-at 10m --fault stuck-relay --fault-at 20m"
+    ) == aborted(shown, "0:24:01", :off_but_hot, reason)
   })
 }
 
-fn studio_with_margin(margin: Str) -> Text { studio.replace("runaway 40", "runaway {margin}") }
+fn kiln_with_margin(margin: Str) -> Text { no_lag_kiln.replace("runaway 40", "runaway {margin}") }
 
 test "a kiln that can't cool as far as its schedule gets the warning" with scenarios {
+  reason = "the kiln is at 20.0, too far from the setpoint of 10.1"
   shown = """
      0:00:00  setpoint 20.0, kiln 20.0
      0:00:00  element on
@@ -229,32 +235,29 @@ test "a kiln that can't cool as far as its schedule gets the warning" with scena
 
   with_tool(() => {
     write_file("chill", "climb 225/h to 30\ncool 112.5/h to 5\n")
-    write_file("strict", studio_with_margin("9.9"))
+    write_file("strict", kiln_with_margin("9.9"))
     expect run_command("simulate chill --kiln strict --log out")
-      == too_hot(shown, "0:13:17", "20.0", "10.1")
+      == aborted(shown, "0:13:17", :off_but_hot, reason)
   })
 }
 
 test "a kiln that's too hot to begin with gets the warning" with scenarios {
+  reason = "the kiln is at 272.0, too far from the setpoint of 100.0"
   with_tool(() => {
     write_file("low", "climb 100/h to 100\n")
     write_file("registers", ['K', 'C', 0, 0, 0x40, 0x5C, 0, 0, 0, 0])
-    expect run_command(fire_command("low")) == too_hot("", "0:00:00", "272.0", "100.0")
+    expect run_command(fire_command("low")) == aborted("", "0:00:00", :off_but_hot, reason)
   })
 }
 
 test "a hot kiln whose controller won't take element-off gets that warning alone" with scenarios {
-  abort = "aborted: the kiln is at 272.0, too far from the setpoint of 20.2\n"
+  reason = "the kiln is at 272.0, too far from the setpoint of 20.2"
   with_tool(() => {
     set_register(4, 0x5C40)
 
     // Starting the log takes three changes to the disk, and the five after those fail.
     main_host().edit_disk(disk => disk.failing_changes = [3, 0, 0, 0, 0])
-    expect run_command(fire_command("brief")) == CommandResult {
-      exit_code: 4,
-      stdout: " 0:00:00  the element may still be on\n 0:00:00  {abort}",
-      stderr: "kiln: {abort}kiln: THE ELEMENT MAY STILL BE ON. Cut the kiln's power.\n",
-    }
+    expect run_command(fire_command("brief")) == aborted("", "0:00:00", :unknown, reason)
   })
 }
 
@@ -271,7 +274,7 @@ test "a kiln that's exactly at the margin is sound" with scenarios {
 
   with_tool(() => {
     write_file("cold", "climb 100/h to 5 hold 1m\n")
-    write_file("strict", studio_with_margin("15"))
+    write_file("strict", kiln_with_margin("15"))
     expect run_command("simulate cold --kiln strict --log out") == CommandResult { stdout: shown }
   })
 }
@@ -285,32 +288,28 @@ const short_soak = """
   """
 
 test "a relay that sticks in the last second gets the warning" with scenarios {
+  reason = "the kiln is at 100.0, too far from the setpoint of 50.0"
   with_tool(() => {
     write_file("soak", "climb 225/h to 50 hold 1m\n")
     expect run_command(
-      "simulate soak --kiln studio --log out --climbs 36000 --fault stuck-relay --fault-at 8m55s"
-    ) == too_hot(short_soak, "0:09:00", "100.0", "50.0")
+      "simulate soak --kiln no_lag --log out --climbs 36000 --fault stuck-relay --fault-at 8m55s"
+    ) == aborted(short_soak, "0:09:00", :off_but_hot, reason)
   })
 }
 
 test "a thermocouple that opens in the last second aborts" with scenarios {
-  abort = "aborted: the thermocouple is open\n"
+  reason = "the thermocouple is open"
   with_tool(() => {
     write_file("soak", "climb 225/h to 50 hold 1m\n")
     expect run_command(
-      "simulate soak --kiln studio --log out --fault open-thermocouple --fault-at 539500ms"
-    )
-      == CommandResult {
-        exit_code: 3,
-        stdout: "{short_soak} 0:09:00  element off\n 0:09:00  {abort}",
-        stderr: "kiln: {abort}",
-      }
+      "simulate soak --kiln no_lag --log out --fault open-thermocouple --fault-at 539500ms"
+    ) == aborted(short_soak, "0:09:00", :off, reason)
   })
 }
 
 test "a kiln that's far above its maximum gets the warning, however wide its margin"
     with scenarios {
-  abort = "aborted: the kiln is at 1351.0, too far above its maximum of 1300.0\n"
+  reason = "the kiln is at 1351.0, too far above its maximum of 1300.0"
   shown = """
      0:00:00  setpoint 20.0, kiln 20.0
      0:00:00  element on
@@ -320,21 +319,15 @@ test "a kiln that's far above its maximum gets the warning, however wide its mar
      3:00:00  setpoint 920.0, kiln 919.5
      4:00:00  setpoint 1220.0, kiln 1219.0
      4:00:00  hold at 1220 for 0:20:00
-     4:10:58  element off, but the kiln may still be heating
 
     """
 
   with_tool(() => {
     write_file("high", "climb 300/h to 1,220 hold 20m\n")
-    write_file("loose", studio_with_margin("400"))
+    write_file("loose", kiln_with_margin("400"))
     expect run_command(
       "simulate high --kiln loose --log out --fault stuck-relay --fault-at 4h --climbs 720"
-    )
-      == CommandResult {
-        exit_code: 4,
-        stdout: "{shown} 4:10:58  {abort}",
-        stderr: "kiln: {abort}{heating_warning_line}",
-      }
+    ) == aborted(shown, "4:10:58", :off_but_hot, reason)
   })
 }
 
@@ -396,14 +389,13 @@ test "full is shown as the kiln's limit, and each segment has its own wait" with
 }
 
 test "a stuck thermocouple is given up on, even during a pause" with scenarios {
-  abort = "aborted: the kiln has stalled at 34.9, with the setpoint at 40.0\n"
+  reason = "the kiln has stalled at 34.9, with the setpoint at 40.0"
   shown = """
      0:00:00  setpoint 20.0, kiln 20.0
      0:00:00  element on
      0:00:00  climb 225/h to 100
      0:05:20  waiting for the kiln
      0:10:00  paused
-     0:15:20  element off
 
     """
 
@@ -411,12 +403,12 @@ test "a stuck thermocouple is given up on, even during a pause" with scenarios {
     expect rehearse(
       "climb 225/h to 100\n",
       "--fault stuck-thermocouple --fault-at 4m --pause-at 10m",
-    ) == CommandResult { exit_code: 3, stdout: "{shown} 0:15:20  {abort}", stderr: "kiln: {abort}" }
+    ) == aborted(shown, "0:15:20", :off, reason)
   })
 }
 
 test "a kiln that stalls in a cool gets the warning" with scenarios {
-  abort = "aborted: the kiln has stalled at 50.0, with the setpoint at 45.0\n"
+  reason = "the kiln has stalled at 50.0, with the setpoint at 45.0"
   shown = """
      0:00:00  setpoint 20.0, kiln 20.0
      0:00:00  element on
@@ -424,29 +416,23 @@ test "a kiln that stalls in a cool gets the warning" with scenarios {
      0:08:00  hold at 50 for 0:01:00
      0:09:00  cool 112.5/h to 30
      0:11:41  waiting for the kiln
-     0:21:41  element off, but the kiln may still be heating
 
     """
 
   with_tool(() => {
     expect rehearse("climb 225/h to 50 hold 1m\ncool 112.5/h to 30\n", "--cools 0")
-      == CommandResult {
-        exit_code: 4,
-        stdout: "{shown} 0:21:41  {abort}",
-        stderr: "kiln: {abort}{heating_warning_line}",
-      }
+      == aborted(shown, "0:21:41", :off_but_hot, reason)
   })
 }
 
 test "a runaway still ends a firing that's waiting" with scenarios {
-  abort = "aborted: the kiln is at 59.9, too far from the setpoint of 100.0\n"
+  reason = "the kiln is at 59.9, too far from the setpoint of 100.0"
   shown = """
      0:00:00  setpoint 20.0, kiln 20.0
      0:00:00  element on
      0:00:00  climb 225/h to 100
      0:21:20  hold at 100 for 0:05:00
      0:23:13  waiting for the kiln
-     0:31:37  element off
 
     """
 
@@ -454,17 +440,16 @@ test "a runaway still ends a firing that's waiting" with scenarios {
     expect rehearse(
       "climb 225/h to 100 hold 5m\n",
       "--fault dead-element --fault-at 22m --cools 250",
-    ) == CommandResult { exit_code: 3, stdout: "{shown} 0:31:37  {abort}", stderr: "kiln: {abort}" }
+    ) == aborted(shown, "0:31:37", :off, reason)
   })
 }
 
 test "without a lag, a kiln that can't keep up is a runaway" with scenarios {
-  abort = "aborted: the kiln is at 52.0, too far from the setpoint of 92.0\n"
+  reason = "the kiln is at 52.0, too far from the setpoint of 92.0"
   shown = """
      0:00:00  setpoint 20.0, kiln 20.0
      0:00:00  element on
      0:00:00  climb 225/h to 120
-     0:19:12  element off
 
     """
 
@@ -472,7 +457,7 @@ test "without a lag, a kiln that can't keep up is a runaway" with scenarios {
     write_file("quick", "climb 225/h to 120 hold 5m\n")
     write_file("basic", basic_kiln)
     expect run_command("simulate quick --kiln basic --log out --climbs 100")
-      == CommandResult { exit_code: 3, stdout: "{shown} 0:19:12  {abort}", stderr: "kiln: {abort}" }
+      == aborted(shown, "0:19:12", :off, reason)
   })
 }
 
@@ -480,11 +465,11 @@ test "a simulated kiln's speed is a number as in the kiln file" with scenarios {
   option = each("--climbs", "--cools")
   with_tool(() => {
     for word in ["0", "112.5", "1,200", "65504"] {
-      expect run_command("simulate brief --kiln studio --log {word} {option} {word}").exit_code == 0
+      expect run_command("simulate brief --kiln no_lag --log {word} {option} {word}").exit_code == 0
     }
 
     for word in ["-1", "1.25", "1e3", "12,00", "65504.1", "100/h", "full", "180F"] {
-      ran = run_command("simulate brief --kiln studio --log out {option} {word}")
+      ran = run_command("simulate brief --kiln no_lag --log out {option} {word}")
       expect ran.exit_code == 2 and ran.stderr.contains(option) and read_file("out") is none
     }
   })
@@ -564,7 +549,7 @@ test "a Fahrenheit schedule isn't rounded past its temperatures or its rates" wi
       "low",
       "climb 100F/h to 150F hold 10m\nclimb 400F/h to 1,225F\ncool 10F/h to 220F\ncool 1F/h to 215F\n",
     )
-    expect run_command("check low --kiln studio") == CommandResult { stdout: timetable }
+    expect run_command("check low --kiln no_lag") == CommandResult { stdout: timetable }
   })
 }
 
@@ -582,7 +567,7 @@ test "rounding doesn't get a Fahrenheit number past a limit" with scenarios {
   )
   with_tool(() => {
     write_file("edge", text)
-    write_file("top", studio.replace("1,300", "1,300.1"))
+    write_file("top", no_lag_kiln.replace("1,300", "1,300.1"))
     expect run_command("check edge --kiln top") == complaint(1, "edge:{message}")
   })
 }
@@ -652,14 +637,14 @@ test "the kiln file takes no Fahrenheit" with scenarios {
 
 test "a log never replaces a file" with scenarios {
   with_tool(() => {
-    expect run_command("simulate brief --kiln studio --log glaze")
+    expect run_command("simulate brief --kiln no_lag --log glaze")
       == complaint(2, "glaze: it already exists")
     expect read_file("glaze") == glaze
   })
 }
 
 fn fire_command(schedule_name: Str, log_name: Str = "out") -> Text {
-  "fire {schedule_name} --kiln studio --controller registers --log {log_name}"
+  "fire {schedule_name} --kiln no_lag --controller registers --log {log_name}"
 }
 
 fn registers() -> List<u8> {
@@ -713,7 +698,7 @@ test "fire keeps real time, and shows a step each minute" with scenarios {
 
 test "a mistyped controller isn't created" with scenarios {
   with_tool(() => {
-    expect run_command("fire brief --kiln studio --controller lost --log out")
+    expect run_command("fire brief --kiln no_lag --controller lost --log out")
       == complaint(2, "lost: no such file or folder")
     expect read_file("lost") is none and read_file("out") is none
   })
@@ -724,7 +709,7 @@ test "nothing is written for a refused schedule, or to a file that isn't a contr
   with_tool(() => {
     write_file("hot", "climb 100/h to 1400")
     expect run_command(fire_command("hot")).exit_code == 1
-    expect run_command("fire brief --kiln studio --controller glaze --log out")
+    expect run_command("fire brief --kiln no_lag --controller glaze --log out")
       == complaint(2, "--controller isn't a kiln controller's registers")
     expect registers() == idle and read_file("glaze") == glaze and read_file("out") is none
   })
@@ -734,7 +719,7 @@ test "notes that happen to begin with the signature are left alone" with scenari
   notes = "KC studio glaze notes\n"
   with_tool(() => {
     write_file("notes", notes)
-    expect run_command("fire brief --kiln studio --controller notes --log out")
+    expect run_command("fire brief --kiln no_lag --controller notes --log out")
       == complaint(2, "--controller isn't a kiln controller's registers")
     expect read_file("notes") == notes and read_file("out") is none
   })
@@ -892,7 +877,6 @@ test "a second firing can't disturb the first" with scenarios {
   })
 }
 
-const element_warning_line = "kiln: THE ELEMENT MAY STILL BE ON. Cut the kiln's power.\n"
 const off_notice = "kiln: no firing was started, and the element was told to turn off\n"
 
 test "after a kill, the same command turns the element off" with scenarios {
@@ -953,9 +937,9 @@ test "without a log, element-off still gets five attempts, and then the warning"
 test "a command that's refused before it takes charge leaves even a live element alone"
     with scenarios {
   (command, exit_code) = each(
-    ("fire brief --kiln studio --controller registers --log glaze --fast", 2),
-    ("fire hot --kiln studio --controller registers --log glaze", 1),
-    ("fire lost --kiln studio --controller registers --log glaze", 2),
+    ("fire brief --kiln no_lag --controller registers --log glaze --fast", 2),
+    ("fire hot --kiln no_lag --controller registers --log glaze", 1),
+    ("fire lost --kiln no_lag --controller registers --log glaze", 2),
     ("fire brief --kiln hot --controller registers --log glaze", 1),
     ("fire brief --kiln lost --controller registers --log glaze", 2),
   )
@@ -976,7 +960,7 @@ test "a log that exists is no reason to write to a busy controller, or to some o
     expect element_word() == 1 and first.exit_code() is none
 
     write_file("other", other)
-    expect run_command("fire glaze --kiln studio --controller other --log out")
+    expect run_command("fire glaze --kiln no_lag --controller other --log out")
       == complaint(2, "--controller isn't a kiln controller's registers")
     expect read_file("other") == other
   })
