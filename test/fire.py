@@ -5,15 +5,14 @@ import csv
 import os
 import pty
 import signal
-import struct
 import subprocess
 import sys
 import time
 
-STATUS, THERMOCOUPLE, SETPOINT, ELEMENT = 2, 4, 6, 8
+from stand_in import ELEMENT, KILN, SETPOINT, STATUS, THERMOCOUPLE, Controller, wait_until
 
 with open("kiln", "w") as file:
-    file.write("max_temperature 1300\nmax_climb 9999\nmax_cool 9999\nrunaway 40\n")
+    file.write(KILN)
 
 
 class Firing:
@@ -21,8 +20,7 @@ class Firing:
         self.log = f"{name}.csv"
         with open(f"{name}.schedule", "w") as file:
             file.write(schedule)
-        self.registers = os.open(f"{name}.registers", os.O_RDWR | os.O_CREAT)
-        os.write(self.registers, struct.pack("<2sHeeH", b"KC", 0, 1022, 0, 0))
+        self.controller = Controller(f"{name}.registers", 1022)
         self.command = [os.environ["PROGRAM"], "fire", f"{name}.schedule", "--kiln", "kiln",
                         "--controller", f"{name}.registers", "--log", self.log]
         self.process = subprocess.Popen(self.command, stdout=stdout)
@@ -34,12 +32,6 @@ class Firing:
         self.process.kill()
         self.process.wait()
 
-    def get(self, offset, form):
-        return struct.unpack(form, os.pread(self.registers, 2, offset))[0]
-
-    def put(self, offset, form, value):
-        os.pwrite(self.registers, struct.pack(form, value), offset)
-
     def rows(self):
         if not os.path.exists(self.log):
             return []
@@ -47,14 +39,14 @@ class Firing:
             return list(csv.DictReader(file))
 
     def wait_for(self, detail):
-        deadline = time.monotonic() + 30
-        while not any(row["detail"] == detail for row in self.rows()):
-            assert time.monotonic() < deadline, f"the log never said {detail!r}"
-            time.sleep(0.01)
+        wait_until(
+            lambda: any(row["detail"] == detail for row in self.rows()),
+            lambda: f"the log never said {detail!r}",
+        )
 
     def expect_end(self, exit_code, detail, element="element off"):
         assert self.process.wait(timeout=60) == exit_code, self.process.returncode
-        assert self.get(ELEMENT, "<H") == 0
+        assert self.controller.get(ELEMENT) == 0
         assert [row["detail"] for row in self.rows()[-2:]] == [element, detail]
 
 
@@ -63,15 +55,15 @@ began = time.monotonic()
 with Firing("whole", "climb 3600/h to 1025.9 hold 1s") as firing:
     firing.expect_end(0, "finished")
     assert time.monotonic() - began >= 4
-    assert firing.get(SETPOINT, "<e") == 1025
+    assert firing.controller.get(SETPOINT) == 1025
 
 with Firing("paused", "climb 3600/h to 1060") as firing:
     firing.wait_for("element on")
     firing.process.send_signal(signal.SIGTSTP)
     firing.wait_for("paused")
-    paused_at = firing.get(SETPOINT, "<e")
+    paused_at = firing.controller.get(SETPOINT)
     time.sleep(2.5)
-    assert firing.get(SETPOINT, "<e") == paused_at
+    assert firing.controller.get(SETPOINT) == paused_at
     firing.process.send_signal(signal.SIGTSTP)
     firing.wait_for("resumed")
     firing.process.send_signal(signal.SIGINT)
@@ -87,7 +79,7 @@ for name in ["SIGALRM", "SIGVTALRM", "SIGPROF", "SIGXCPU", "SIGIO"] + linux_only
 
 with Firing("runaway", "climb 1/h to 1022 hold 1h") as firing:
     firing.wait_for("element on")
-    firing.put(THERMOCOUPLE, "<e", 1063)
+    firing.controller.put(THERMOCOUPLE, 1063)
     firing.expect_end(
         4, "aborted: the kiln is at 1063.0, too far from the setpoint of 1022.0",
         element="element off, but the kiln may still be heating",
@@ -97,7 +89,7 @@ with Firing("runaway", "climb 1/h to 1022 hold 1h") as firing:
 with Firing("frozen", "climb 1/h to 1022 hold 3s") as firing:
     firing.wait_for("hold at 1022 for 0:00:03")
     firing.process.send_signal(signal.SIGSTOP)
-    firing.put(THERMOCOUPLE, "<e", 1100)
+    firing.controller.put(THERMOCOUPLE, 1100)
     time.sleep(3.5)
     firing.process.send_signal(signal.SIGCONT)
     firing.expect_end(
@@ -111,10 +103,10 @@ with Firing("killed", "climb 1/h to 1022 hold 1h") as firing:
     assert subprocess.run(firing.command, timeout=60).returncode == 2
     firing.process.kill()
     firing.process.wait()
-    assert firing.get(ELEMENT, "<H") == 1
+    assert firing.controller.get(ELEMENT) == 1
     rows = firing.rows()
     assert subprocess.run(firing.command, timeout=60).returncode == 2
-    assert firing.get(ELEMENT, "<H") == 0 and firing.rows() == rows
+    assert firing.controller.get(ELEMENT) == 0 and firing.rows() == rows
 
 
 def fill(output, most=1 << 30):
@@ -135,7 +127,7 @@ fill(full_pipe)
 
 with Firing("stalled", "climb 1/h to 1022 hold 1h", stdout=full_pipe) as firing:
     firing.wait_for("element on")
-    firing.put(STATUS, "<H", 1)
+    firing.controller.put(STATUS, 1)
     firing.expect_end(3, "aborted: the thermocouple is open")
 
     # No row should be over a second after the last. The rest is slack for a busy machine.

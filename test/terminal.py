@@ -6,13 +6,12 @@ import pty
 import re
 import select
 import signal
-import struct
 import subprocess
 import tempfile
 import termios
-import time
 
-THERMOCOUPLE, ELEMENT = 4, 8
+from stand_in import ELEMENT, KILN, THERMOCOUPLE, Controller, wait_until
+
 CTRL_C, CTRL_Z = "\x03", "\x1a"
 
 PROMPT = "ready> "
@@ -28,10 +27,9 @@ class Shell:
     def __init__(self):
         self.folder = tempfile.mkdtemp(dir=".")
         self.screen = ""
-        self.write("kiln", "max_temperature 1300\nmax_climb 9999\nmax_cool 9999\nrunaway 40\n")
+        self.write("kiln", KILN)
         self.write("schedule", "climb 1/h to 20 hold 2m\n")
-        self.registers = os.open(self.path("registers"), os.O_RDWR | os.O_CREAT)
-        os.write(self.registers, struct.pack("<2sHeeH", b"KC", 0, 20, 0, 0))
+        self.controller = Controller(self.path("registers"), 20)
         self.terminal, self.inside = pty.openpty()
         self.pid = os.fork()
         if self.pid == 0:
@@ -67,18 +65,18 @@ class Shell:
     def type(self, keys):
         os.write(self.terminal, keys.encode())
 
-    def wait_until(self, what, test):
-        deadline = time.monotonic() + 30
-        while not test():
-            assert time.monotonic() < deadline, f"never saw {what}:\n{self.screen}\n{self.read('log')}"
-            if select.select([self.terminal], [], [], 0.01)[0]:
-                self.screen += os.read(self.terminal, 4096).decode()
+    def watch_screen(self, seconds):
+        if select.select([self.terminal], [], [], seconds)[0]:
+            self.screen += os.read(self.terminal, 4096).decode()
+
+    def wait_for(self, what, test):
+        wait_until(test, lambda: f"never saw {what}:\n{self.screen}\n{self.read('log')}", self.watch_screen)
 
     def wait_for_screen(self, pattern, times=1):
-        self.wait_until(pattern, lambda: len(re.findall(pattern, self.screen)) >= times)
+        self.wait_for(pattern, lambda: len(re.findall(pattern, self.screen)) >= times)
 
     def wait_for_log(self, text):
-        self.wait_until(text, lambda: text in self.read("log"))
+        self.wait_for(text, lambda: text in self.read("log"))
 
     def fire(self, command):
         self.type(command + "\n")
@@ -90,20 +88,20 @@ class Shell:
 
     def expect_steps(self):
         steps = self.read("log").count("step")
-        self.wait_until("more steps", lambda: self.read("log").count("step") >= steps + 2)
+        self.wait_for("more steps", lambda: self.read("log").count("step") >= steps + 2)
 
     def set_flow(self, action):
         """Stalls the terminal, or starts it again. Unlike after Ctrl-S, no key can."""
         termios.tcflow(self.inside, action)
 
     def overheat(self):
-        os.pwrite(self.registers, struct.pack("<e", 900), THERMOCOUPLE)
+        self.controller.put(THERMOCOUPLE, 900)
 
     def unplug(self):
         os.rename(self.path("registers"), self.path("elsewhere"))
 
     def is_element_on(self):
-        return os.pread(self.registers, 2, ELEMENT) != b"\0\0"
+        return self.controller.get(ELEMENT) != 0
 
 
 # Ctrl-Z stops tee, and nothing starts it again.
@@ -198,7 +196,7 @@ with Shell() as shell:
     shell.wait_for_log("paused")
     shell.expect_steps()
     shell.overheat()
-    shell.wait_until("the warning in the file", lambda: HEATING in shell.read("errors"))
+    shell.wait_for("the warning in the file", lambda: HEATING in shell.read("errors"))
     assert not shell.is_element_on()
     shell.set_flow(termios.TCOON)
     shell.expect_exit(4)
@@ -223,7 +221,7 @@ with Shell() as shell:
     os.killpg(job, signal.SIGTSTP)
     shell.expect_steps()
     shell.overheat()
-    shell.wait_until("the warning in the file", lambda: HEATING in shell.read("errors"))
+    shell.wait_for("the warning in the file", lambda: HEATING in shell.read("errors"))
     assert not shell.is_element_on()
     shell.type("fg\n")
     shell.wait_for_screen(HEATING)
