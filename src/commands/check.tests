@@ -59,6 +59,40 @@ test "check times full at the kiln's limit, and refuses it without a lag" with s
   })
 }
 
+test "a hold that the register can't store is rounded toward where its ramp came from"
+    with scenarios {
+  timetable = """
+    segment                 holds at  register     ramp     hold      ends
+    climb 150/h to 1,220.7      1220    0x64c4  8:00:00  0:01:30   8:01:30
+    cool 119/h to 1,100.2       1101    0x644d  1:00:00  1:30:00  10:31:30
+    The schedule is within the kiln's limits. Times assume a start at 20 degrees.
+
+    """
+
+  with_tool(() => {
+    write_file(
+      "crystal",
+      "# A crystalline glaze.\r\nclimb 150/h to 1,220.7 hold 90s # peak\r"
+        + "cool 119/h to 1,100.2 hold 1h30m\r\n",
+    )
+    expect run_command("check crystal --kiln no_lag") == CommandResult { stdout: timetable }
+  })
+}
+
+test "a ramp that can't follow what's before it is refused" with scenarios {
+  (text, message) = each(
+    (
+      "climb 150/h to 1,220.7\ncool 60/h to 1,220.3\n",
+      "can't cool from 1,220.7 to 1,220.3, as the register has no value between them",
+    ),
+    ("# The rest of an anneal.\ncool 55/h to 371\n", "a schedule has to begin with a climb"),
+  )
+  with_tool(() => {
+    write_file("odd", text)
+    expect run_command("check odd --kiln no_lag") == complaint(1, "odd:2: {message}")
+  })
+}
+
 // ---- Fahrenheit
 
 test "check shows a Fahrenheit schedule in Celsius" with scenarios {

@@ -52,6 +52,23 @@ test "fire leaves the controller at the last hold, with its element off" with sc
   })
 }
 
+test "fire shows a firing from its first step to its end" with scenarios {
+  shown = """
+     0:00:00  setpoint 20.0, kiln 20.0
+     0:00:00  element on
+     0:00:00  climb 100/h to 20
+     0:00:00  hold at 20 for 0:00:02
+     0:00:02  element off
+     0:00:02  finished
+
+    """
+
+  with_tool(() => {
+    write_file("still", "climb 100/h to 20 hold 2s\n")
+    expect run_command(fire_command("still")) == CommandResult { stdout: shown }
+  })
+}
+
 // The ramp takes 3 seconds, so the firing takes 153 by the machine's own clock.
 test "fire keeps real time, and shows a step each minute" with scenarios {
   with_tool(() => {
@@ -168,6 +185,17 @@ test "a kiln that's too hot to begin with gets the warning" with scenarios {
     write_file("low", "climb 100/h to 100\n")
     write_file("registers", ['K', 'C', 0, 0, 0x40, 0x5C, 0, 0, 0, 0])
     expect run_command(fire_command("low")) == aborted("", "0:00:00", :off_but_hot, reason)
+  })
+}
+
+test "a kiln that's far above its maximum to begin with gets the warning" with scenarios {
+  reason = "the kiln is at 272.0, too far above its maximum of 221.9"
+  with_tool(() => {
+    write_file("low", "climb 100/h to 200\n")
+    write_file("small", "max_temperature 221.9\nmax_climb 300\nmax_cool 150\nrunaway 400\n")
+    set_register(4, 0x5C40)
+    expect run_command("fire low --kiln small --controller registers --log out")
+      == aborted("", "0:00:00", :off_but_hot, reason)
   })
 }
 

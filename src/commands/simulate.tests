@@ -2,6 +2,7 @@
 import server/scenarios { CommandResult, read_file, run_command, wait, write_file }
 import ../main { aborted, basic_kiln, complaint, glaze, no_lag_kiln, patient_kiln, with_tool }
 
+// What several firings show before they part ways.
 const first_hour_of_glaze = """
    0:00:00  setpoint 20.0, kiln 20.0
    0:00:00  element on
@@ -10,13 +11,15 @@ const first_hour_of_glaze = """
 
   """
 
-const short_soak = """
+const climb_to_50 = """
    0:00:00  setpoint 20.0, kiln 20.0
    0:00:00  element on
    0:00:00  climb 225/h to 50
-   0:08:00  hold at 50 for 0:01:00
 
   """
+
+const short_soak = "{climb_to_50} 0:08:00  hold at 50 for 0:01:00\n"
+const long_soak = "{climb_to_50} 0:08:00  hold at 50 for 0:10:00\n"
 
 fn kiln_with_margin(margin: Str) -> Text { no_lag_kiln.replace("runaway 40", "runaway {margin}") }
 
@@ -90,6 +93,15 @@ test "simulate shows and logs a Fahrenheit schedule as it does its Celsius twin"
     }
 
     expect read_file("printed.csv") is some(log) and read_file("twin.csv") == log
+  })
+}
+
+test "a pause makes a hold longer by all of its time" with scenarios {
+  rest = " 0:10:00  paused\n 0:17:00  resumed\n 0:25:00  element off\n 0:25:00  finished\n"
+  with_tool(() => {
+    write_file("soak", "climb 225/h to 50 hold 10m\n")
+    expect run_command("simulate soak --kiln no_lag --log out --pause-at 10m --pause-for 7m")
+      == CommandResult { stdout: "{long_soak}{rest}" }
   })
 }
 
@@ -170,6 +182,24 @@ test "a relay that sticks during a pause gets the warning" with scenarios {
     expect run_command(
       "simulate soak --kiln no_lag --log out --pause-at 10m --fault stuck-relay --fault-at 20m"
     ) == aborted(shown, "0:24:01", :off_but_hot, reason)
+  })
+}
+
+test "a thermocouple that shorts during a pause aborts" with scenarios {
+  reason = "the thermocouple is shorted"
+  with_tool(() => {
+    write_file("soak", "climb 225/h to 50 hold 10m\n")
+    fault = "--fault shorted-thermocouple --fault-at 5m"
+    expect run_command("simulate soak --kiln no_lag --log out --pause-at 2m {fault}")
+      == aborted("{climb_to_50} 0:02:00  paused\n", "0:05:00", :off, reason)
+  })
+}
+
+test "a controller that's unplugged gets the warning that the element may be on" with scenarios {
+  with_tool(() => {
+    write_file("soak", "climb 225/h to 50 hold 10m\n")
+    expect run_command("simulate soak --kiln no_lag --log out --fault unplugged --fault-at 9m")
+      == aborted(long_soak, "0:09:00", :unknown, "the controller didn't take a write")
   })
 }
 
