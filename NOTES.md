@@ -39,7 +39,7 @@ None.
 ### How a run ends
 - A sensor fault is any status but 0, a register that can't be read, or a reading that's infinite, not a number or below -60.
 - One bad reading aborts, with no grace period. The reason given is the first of these that applies: a sensor fault, a runaway, `the kiln is at 1351.0, too far above its maximum of 1300.0`, and `the kiln has stalled at 34.9, with the setpoint at 40.0`.
-- SIGTERM, SIGHUP, SIGPWR and every other signal that would end the tool, and can be caught, abort as Ctrl-C does.
+- SIGTERM, SIGHUP, SIGPWR and every other signal that would end the tool abort as Ctrl-C does, except for SIGKILL and the signals of a crash.
 - The firing aborts if the controller's file is removed, renamed or replaced, or loses its signature. Element-off then doesn't count as taken. The element register isn't read again once `fire` has taken charge.
 - Signals don't hurry the five attempts at element-off.
 - If element-off isn't taken, the only warning, in the log and on standard error, is that the element may still be on. Otherwise a kiln that's too hot is logged as `element off, but the kiln may still be heating`.
